@@ -1,0 +1,50 @@
+// One night in the marsh, a turn at a time.
+import random
+import ./grid { Direction, Spot }
+import ./marsh as land { Marsh }
+
+pub type Action = walk(Direction) | wait
+pub type Status = playing | escaped
+
+// Why an action can't be taken. A refused action doesn't use up a turn.
+pub table Refusal | message: Str {
+  night_is_over   | "The night is over."
+  fence           | "The fence is in the way."
+  deep_water      | "The water is too deep for you."
+}
+
+pub type Game {
+  pub readonly marsh: Marsh,
+  pub readonly player: Spot,
+  pub readonly has_kite: Bool = false,
+  pub readonly turns: Int = 0,
+}
+
+pub fn Game.new(seed: u32) -> Game {
+  var rng = random.new(seed)
+  marsh = land.generate(edit rng)
+  Game { marsh, player: marsh.gate }
+}
+
+pub fn Game.status(self) -> Status {
+  if @has_kite and @player == @marsh.gate { :escaped } else { :playing }
+}
+
+pub fn Game.play(edit self, action: Action) {
+  if @status() != :playing { fail Refusal.night_is_over }
+
+  match action {
+    :walk(direction) => @walk(direction)
+    :wait => {}
+  }
+
+  @turns += 1
+}
+
+fn Game.walk(edit self, direction: Direction) {
+  next = @player.next(direction) else fail Refusal.fence
+  if not @marsh.is_dry(next) { fail Refusal.deep_water }
+
+  @player = next
+  if next == @marsh.kite { @has_kite = true }
+}

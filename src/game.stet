@@ -1,7 +1,12 @@
 // One night in the marsh, a turn at a time.
 import random
+import ./colonies
+import ./frogs { Chorus, Noise }
 import ./grid { Direction, Spot }
 import ./marsh as land { Marsh }
+
+// The frogs have been singing for this many turns when the player arrives.
+const dusk_turns = 8
 
 pub type Action = walk(Direction) | wait
 pub type Status = playing | escaped
@@ -15,6 +20,7 @@ pub table Refusal | message: Str {
 
 pub type Game {
   pub readonly marsh: Marsh,
+  pub readonly chorus: Chorus,
   pub readonly player: Spot,
   pub readonly has_kite: Bool = false,
   pub readonly turns: Int = 0,
@@ -23,7 +29,12 @@ pub type Game {
 pub fn Game.new(seed: u32) -> Game {
   var rng = random.new(seed)
   marsh = land.generate(edit rng)
-  Game { marsh, player: marsh.gate }
+  Game.at_dusk(marsh, Chorus.new(colonies.settle(marsh, edit rng)))
+}
+
+fn Game.at_dusk(marsh: Marsh, take chorus: Chorus) -> Game {
+  for _ in 0..dusk_turns { chorus.advance([]) }
+  Game { marsh, chorus, player: marsh.gate }
 }
 
 pub fn Game.status(self) -> Status {
@@ -33,11 +44,16 @@ pub fn Game.status(self) -> Status {
 pub fn Game.play(edit self, action: Action) {
   if @status() != :playing { fail Refusal.night_is_over }
 
+  var noises = List<Noise>()
   match action {
-    :walk(direction) => @walk(direction)
+    :walk(direction) => {
+      @walk(direction)
+      noises.push(:footstep(@player))
+    }
     :wait => {}
   }
 
+  @chorus.advance(noises)
   @turns += 1
 }
 

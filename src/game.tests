@@ -1,10 +1,12 @@
+import ./frogs { Frog }
+
 fn at(x: grid.Column, y: grid.Row) -> Spot { Spot { x, y } }
 
 // A bare field. The kite is three steps east of the gate, and there's a puddle north of the gate.
-fn field() -> Game {
+fn field(singers: List<Frog> = []) -> Game {
   var marsh = Marsh { terrain: [land.Terrain.mud; grid.area], gate: at(0, 9), kite: at(3, 9) }
   marsh.terrain[at(0, 8).index()] = :water
-  Game { marsh, player: marsh.gate }
+  Game.at_dusk(marsh, Chorus.new(singers))
 }
 
 fn Game.repeat(edit self, times: Int, action: Action) {
@@ -30,4 +32,15 @@ test "walking into water or the fence costs nothing" {
   expect game.play(:walk(:north)) fails :deep_water
   expect game.play(:walk(:west)) fails :fence
   expect game == field()
+}
+
+test "my footsteps hush a frog, and it resumes while I stand beside it" {
+  var game = field([Frog { species: :green_frog, at: at(2, 9) }])
+  game.play(:walk(:east))
+  for _ in 0..5 {
+    expect game.chorus.calls().is_empty()
+    game.play(:wait)
+  }
+
+  expect game.chorus.calls() == [at(2, 9)]
 }

@@ -1,5 +1,6 @@
 // Draws the marsh and everything in it.
 import extra/tui { Color, Frame, Style }
+import ./frogs { Frog, Species }
 import ./game { Game }
 import ./grid { Spot }
 
@@ -9,6 +10,21 @@ pub const player_color: Color = :rgb(255, 255, 255)
 const gate_color: Color = :rgb(225, 190, 140)
 const water_color: Color = :rgb(62, 108, 170)
 const reed_color: Color = :rgb(62, 98, 68)
+
+pub table letter(species: Species) -> Str {
+  :peeper     => "p"
+  :green_frog => "g"
+  :bullfrog   => "B"
+}
+
+pub table frog_color(species: Species, is_calling: Bool) -> Color {
+  :peeper     | true  => :rgb(240, 250, 120)
+  :peeper     | false => :rgb(150, 158, 78)
+  :green_frog | true  => :rgb(110, 245, 160)
+  :green_frog | false => :rgb(70, 155, 105)
+  :bullfrog   | true  => :rgb(200, 165, 255)
+  :bullfrog   | false => :rgb(135, 112, 180)
+}
 
 // What one spot shows, which is always two characters wide.
 data Tile { text: Text, color: Color, bold: Bool = false }
@@ -38,7 +54,15 @@ fn figure_at(game: Game, spot: Spot) -> Tile? {
   }
 
   if spot == game.marsh.gate { return Tile { text: "╫╫", color: gate_color, bold: true } }
-  none
+  frog_tile(try game.chorus.frogs.first_where(frog => frog.at == spot))
+}
+
+// A hushed frog shows the turns that it still needs.
+fn frog_tile(frog: Frog) -> Tile {
+  is_calling = frog.is_calling()
+  mark = if is_calling { "♪" } else if frog.hush > 0 { "{frog.hush}" } else { " " }
+  color = frog_color(frog.species, is_calling)
+  Tile { text: "{letter(frog.species)}{mark}", color, bold: is_calling }
 }
 
 fn scenery_at(game: Game, spot: Spot) -> Tile {

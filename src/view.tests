@@ -32,3 +32,9 @@ test "a refused step says why, until the next key" {
 test "a small terminal scrolls to keep me in view" {
   expect screen_after("d", (30, 9)).contains("╫╫@")
 }
+
+test "frogs show their calls, and hushed ones count down" {
+  expect screen_after("").contains(each("p♪", "g♪", "B♪"))
+  expect ["p2", "g5", "B9"].any(hushed => screen_after("d").contains(hushed))
+  expect ["p1", "g4", "B8"].any(hushed => screen_after("d ").contains(hushed))
+}

@@ -1,0 +1,116 @@
+// The warden. After he sets out, all that he's ever told is where each turn's calls came from, so
+// nothing here can depend on where the player is.
+import random { Rng }
+import ./frogs
+import ./grid { Spot }
+
+// A call fills the spots this close to its frog.
+pub const call_radius = 2
+pub const lantern_radius = 1
+
+// An undisturbed chorus leaves a spot quiet for up to this many turns.
+pub const usual_pause = 3
+
+// A spot that has been quiet for this many turns has been quiet too long.
+pub const patience = 6
+const hunting_steps = 2
+
+// He'd walk this many more steps to reach a silence that's one turn fresher.
+const steps_per_turn_fresher = 2
+
+// The last call that he heard fill a spot.
+pub data Memory { caller: Spot, quiet_turns: Size }
+
+pub type Errand =
+  | stroll(Spot)  // toward a call that he heard
+  | hunt(Spot)    // toward a spot that has been quiet too long
+
+pub type Warden {
+  pub readonly at: Spot,
+  pub readonly errand: Errand,
+  // One for each spot. It's none where he isn't expecting a call.
+  memories: [Memory?; grid.area],
+  whims: Rng,
+}
+
+pub fn Warden.new(at: Spot, whims: Rng) -> Warden {
+  Warden { at, errand: :stroll(at), memories: [none; grid.area], whims }
+}
+
+pub fn Warden.is_hunting(self) -> Bool { @errand is :hunt(_) }
+
+pub fn Warden.goal(self) -> Spot {
+  match @errand {
+    :stroll(spot) | :hunt(spot) => spot
+  }
+}
+
+pub fn Warden.lights(self, spot: Spot) -> Bool { @at.is_within(lantern_radius, spot) }
+
+// How long he has been waiting for a call at this spot, or none if he isn't.
+pub fn Warden.quiet_turns(self, spot: Spot) -> Size? { @memories[spot.index()]?.quiet_turns }
+
+// Where his feet will fall in the coming turn. He has waders, so water doesn't stop him.
+pub fn Warden.footsteps(self) -> List<Spot> {
+  var steps = List<Spot>(), at = @at
+  for _ in 0..if @is_hunting() { hunting_steps } else { 1 } {
+    if at == @goal() { break }
+    at = at.toward(@goal())
+    steps.push(at)
+  }
+
+  steps
+}
+
+// The warden after he has taken his footsteps, listened to these calls and chosen where to go next.
+pub fn Warden.after_turn(self, calls: [Spot]) -> Warden {
+  var next = self
+  steps = @footsteps()
+  next.at = steps.last() else @at
+  for index, spot in grid.spots {
+    next.memories[index] = remember(@memories[index], spot, calls, steps)
+  }
+
+  next.choose_errand(calls)
+  next
+}
+
+fn remember(before: Memory?, spot: Spot, calls: [Spot], steps: [Spot]) -> Memory? {
+  if calls.first_where(call => call.is_within(call_radius, spot)) is some(caller) {
+    return Memory { caller, quiet_turns: 0 }
+  }
+
+  memory = try before
+  if steps.any(step => explains_silence(step, spot, memory)) { return none }
+  Memory { ..memory, quiet_turns: memory.quiet_turns + 1 }
+}
+
+// He stops wondering about a spot once he has searched it, or if its frog was singing until his own
+// boots came by. Otherwise he would chase his own silence all night.
+fn explains_silence(step: Spot, spot: Spot, memory: Memory) -> Bool {
+  step.is_within(lantern_radius, spot)
+    or (memory.quiet_turns <= usual_pause and step.is_within(frogs.footstep_radius, memory.caller))
+}
+
+fn Warden.choose_errand(edit self, calls: [Spot]) {
+  if @most_suspicious() is some(spot) {
+    @errand = :hunt(spot)
+  } else if @is_hunting() or @at == @goal() {
+    @errand = :stroll(@whims.choice(calls) else @at)
+  }
+}
+
+// Of the spots that have been quiet too long, he favors the near and the fresh, which leads him up
+// a trail and not down it.
+fn Warden.most_suspicious(self) -> Spot? {
+  var best: Spot? = none, best_cost = 0
+  for index in 0..grid.area {
+    if @memories[index] is some(memory) and memory.quiet_turns >= patience {
+      spot = grid.spot_at(index)
+      cost = @at.steps_to(spot) + steps_per_turn_fresher * memory.quiet_turns
+      if best is none or cost < best_cost { (best, best_cost) = (spot, cost) }
+    }
+  }
+
+  best
+}

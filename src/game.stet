@@ -4,12 +4,14 @@ import ./colonies
 import ./frogs { Chorus, Noise }
 import ./grid { Direction, Spot }
 import ./marsh as land { Marsh }
+import ./warden as keeper { Warden }
 
 // The frogs have been singing for this many turns when the player arrives.
 const dusk_turns = 8
+const warden_post = Spot { x: 27, y: 9 }
 
 pub type Action = walk(Direction) | wait
-pub type Status = playing | escaped
+pub type Status = playing | caught | escaped
 
 // Why an action can't be taken. A refused action doesn't use up a turn.
 pub table Refusal | message: Str {
@@ -21,6 +23,7 @@ pub table Refusal | message: Str {
 pub type Game {
   pub readonly marsh: Marsh,
   pub readonly chorus: Chorus,
+  pub readonly warden: Warden,
   pub readonly player: Spot,
   pub readonly has_kite: Bool = false,
   pub readonly turns: Int = 0,
@@ -29,16 +32,19 @@ pub type Game {
 pub fn Game.new(seed: u32) -> Game {
   var rng = random.new(seed)
   marsh = land.generate(edit rng)
-  Game.at_dusk(marsh, Chorus.new(colonies.settle(marsh, edit rng)))
+  chorus = Chorus.new(colonies.settle(marsh, edit rng))
+  Game.at_dusk(marsh, chorus, Warden.new(warden_post, rng.next()))
 }
 
-fn Game.at_dusk(marsh: Marsh, take chorus: Chorus) -> Game {
-  for _ in 0..dusk_turns { chorus.advance([]) }
-  Game { marsh, chorus, player: marsh.gate }
+fn Game.at_dusk(marsh: Marsh, take chorus: Chorus, warden: Warden) -> Game {
+  var game = Game { marsh, chorus, warden, player: marsh.gate }
+  for _ in 0..dusk_turns { game.stir([]) }
+  game
 }
 
 pub fn Game.status(self) -> Status {
-  if @has_kite and @player == @marsh.gate { :escaped } else { :playing }
+  if @has_kite and @player == @marsh.gate { return :escaped }
+  if @warden.lights(@player) { :caught } else { :playing }
 }
 
 pub fn Game.play(edit self, action: Action) {
@@ -53,8 +59,14 @@ pub fn Game.play(edit self, action: Action) {
     :wait => {}
   }
 
-  @chorus.advance(noises)
+  @stir(noises)
   @turns += 1
+}
+
+// The rest of a turn: the warden walks, the frogs answer everyone's noises, and he listens.
+fn Game.stir(edit self, noises: [Noise]) {
+  @chorus.advance(noises + @warden.footsteps().map(step => Noise.footstep(step)))
+  @warden = @warden.after_turn(@chorus.calls())
 }
 
 fn Game.walk(edit self, direction: Direction) {

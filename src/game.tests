@@ -3,10 +3,11 @@ import ./frogs { Frog }
 fn at(x: grid.Column, y: grid.Row) -> Spot { Spot { x, y } }
 
 // A bare field. The kite is three steps east of the gate, and there's a puddle north of the gate.
-fn field(singers: List<Frog> = []) -> Game {
+// With no calls to stroll toward, the warden stays where he's put.
+fn field(singers: List<Frog> = [], post: Spot = at(38, 0)) -> Game {
   var marsh = Marsh { terrain: [land.Terrain.mud; grid.area], gate: at(0, 9), kite: at(3, 9) }
   marsh.terrain[at(0, 8).index()] = :water
-  Game.at_dusk(marsh, Chorus.new(singers))
+  Game.at_dusk(marsh, Chorus.new(singers), Warden.new(post, 1))
 }
 
 fn Game.repeat(edit self, times: Int, action: Action) {
@@ -43,4 +44,69 @@ test "my footsteps hush a frog, and it resumes while I stand beside it" {
   }
 
   expect game.chorus.calls() == [at(2, 9)]
+}
+
+test "the warden's footsteps hush a frog at the same distance, and for as long" {
+  var game = field([Frog { species: :green_frog, at: at(20, 9) }], post: at(38, 9))
+  while game.warden.at != at(23, 9) { game.play(:wait) }
+  expect game.chorus.frogs[0].hush == 0
+
+  game.repeat(3, :wait)
+  expect game.warden.at == at(20, 9)
+  for _ in 0..5 {
+    expect game.chorus.calls().is_empty()
+    game.play(:wait)
+  }
+
+  expect game.chorus.calls() == [at(20, 9)]
+}
+
+test "he's blind to me two steps away, and catches me beside him" {
+  var game = field(post: at(4, 10))
+  game.repeat(2, :walk(:east))
+  game.repeat(20, :wait)
+  expect game.status() == :playing and game.warden.at == at(4, 10)
+
+  game.play(:walk(:east))
+  expect game.status() == :caught
+  expect game.play(:walk(:west)) fails :night_is_over
+}
+
+test "he finds me by the hole that I make" {
+  var game = field([Frog { species: :bullfrog, at: at(2, 9) }], post: at(20, 9))
+  game.play(:walk(:east))
+  game.repeat(5, :wait)
+  expect game.warden.is_hunting()
+
+  while game.status() == :playing and game.turns < 9 { game.play(:wait) }
+  expect game.status() == :caught
+}
+
+test "a bold frog fills the gap that a timid one leaves" {
+  var game =
+    field([Frog { species: :bullfrog, at: at(2, 9) }, Frog { species: :peeper, at: at(2, 9) }])
+  game.play(:walk(:east))
+  for _ in 0..12 {
+    game.play(:wait)
+    expect not game.warden.is_hunting()
+  }
+}
+
+test "he never hunts while I keep still" (seed: u32) {
+  var game = Game.new(seed)
+  expect game.status() == :playing
+  while game.status() == :playing and game.turns < 60 {
+    game.play(:wait)
+    expect not game.warden.is_hunting()
+  }
+}
+
+test "wherever I stand, he goes the same way" (seed: u32, hiding_place: Spot) {
+  var game = Game.new(seed)
+  var twin = Game { ..game, player: hiding_place }
+  while game.status() == :playing and twin.status() == :playing and game.turns < 20 {
+    game.play(:wait)
+    twin.play(:wait)
+    expect game.warden == twin.warden
+  }
 }

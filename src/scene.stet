@@ -3,10 +3,20 @@ import extra/tui { Color, Frame, Style }
 import ./frogs { Frog, Species }
 import ./game { Game }
 import ./grid { Spot }
+import ./warden
+
+// The lantern shows through the mist from this far. Beyond that, there's only the hole he makes.
+const sight_radius = 9
+
+// A gap is marked once it has lasted longer than the chorus's usual pauses.
+const warning_turns = warden.usual_pause + 1
 
 pub const night: Color = :rgb(5, 7, 12)
 pub const kite_color: Color = :rgb(255, 125, 205)
 pub const player_color: Color = :rgb(255, 255, 255)
+pub const warning_color: Color = :rgb(225, 160, 60)
+pub const alarm_color: Color = :rgb(255, 95, 85)
+pub const lantern_color: Color = :rgb(255, 220, 120)
 const gate_color: Color = :rgb(225, 190, 140)
 const water_color: Color = :rgb(62, 108, 170)
 const reed_color: Color = :rgb(62, 98, 68)
@@ -33,8 +43,8 @@ pub fn draw(edit frame: Frame, game: Game) {
   left = origin(frame.columns, 2 * grid.width, 2 * game.player.x)
   top = origin(frame.rows, grid.height, game.player.y)
   for spot in grid.spots {
-    tile = figure_at(game, spot) else scenery_at(game, spot)
-    style = Style { color: tile.color, bold: tile.bold, background: night }
+    tile = figure_at(game, spot) else ground_at(game, spot)
+    style = Style { color: tile.color, bold: tile.bold, background: glow_at(game, spot) }
     frame.put(left + 2 * spot.x, top + spot.y, tile.text, style)
   }
 }
@@ -44,9 +54,30 @@ fn origin(room: Size, length: Size, focus: Size) -> Int {
   if room >= length { (room - length) / 2 } else { (room / 2 - focus).clamp(room - length, 0) }
 }
 
+pub fn can_see_warden(game: Game) -> Bool { game.player.is_within(sight_radius, game.warden.at) }
+
+fn is_lit(game: Game, spot: Spot) -> Bool { can_see_warden(game) and game.warden.lights(spot) }
+
+// Song lights the marsh, so a hole in the chorus is a hole in the light.
+fn glow_at(game: Game, spot: Spot) -> Color {
+  if is_lit(game, spot) { return :rgb(112, 86, 24) }
+
+  quiet_turns = game.warden.quiet_turns(spot) else return night
+  if quiet_turns >= warden.patience { return :rgb(62, 12, 16) }
+  if quiet_turns >= warning_turns { return :rgb(30, 20, 8) }
+
+  fade = u8(quiet_turns)
+  :rgb(13 - fade, 42 - 4 * fade, 44 - 3 * fade)
+}
+
 fn figure_at(game: Game, spot: Spot) -> Tile? {
   if spot == game.player {
     return Tile { text: if game.has_kite { "@◆" } else { "@ " }, color: player_color, bold: true }
+  }
+
+  if spot == game.warden.at and can_see_warden(game) {
+    text = if game.warden.is_hunting() { "W!" } else { "W " }
+    return Tile { text, color: lantern_color, bold: true }
   }
 
   if spot == game.marsh.kite and not game.has_kite {
@@ -65,7 +96,17 @@ fn frog_tile(frog: Frog) -> Tile {
   Tile { text: "{letter(frog.species)}{mark}", color, bold: is_calling }
 }
 
-fn scenery_at(game: Game, spot: Spot) -> Tile {
+// Light and silence have marks as well as colors, for a terminal that has none. Water always looks
+// like water, since it decides where the player can go.
+fn ground_at(game: Game, spot: Spot) -> Tile {
+  if game.marsh.is_dry(spot) {
+    if is_lit(game, spot) { return Tile { text: "::", color: lantern_color } }
+    if game.warden.quiet_turns(spot) is some(turns) {
+      if turns >= warden.patience { return Tile { text: "× ", color: alarm_color } }
+      if turns >= warning_turns { return Tile { text: "· ", color: warning_color } }
+    }
+  }
+
   is_odd = (spot.x + spot.y) % 2 == 1
   match game.marsh.terrain_at(spot) {
     :water => Tile { text: if is_odd { "~≈" } else { "≈~" }, color: water_color }

@@ -36,6 +36,8 @@ fn handle_keys(edit app: App) {
 
 fn message(app: App) -> Str {
   if app.game.status() == :escaped { return "You slip through the gate with your kite." }
+  if app.game.status() == :caught { return "The lantern swings onto your face." }
   if app.refusal is some(refusal) { return refusal.message }
+  if app.game.warden.is_hunting() { return "Too quiet! The warden is striding toward a silence." }
   if app.game.has_kite { "You have the kite. Get back to the gate." } else { "Fetch your kite." }
 }

@@ -38,3 +38,16 @@ test "frogs show their calls, and hushed ones count down" {
   expect ["p2", "g5", "B9"].any(hushed => screen_after("d").contains(hushed))
   expect ["p1", "g4", "B8"].any(hushed => screen_after("d ").contains(hushed))
 }
+
+test "a gap is marked as it grows, and then rouses the warden" {
+  expect not screen_after("").contains(each("·", "×", "Too quiet!"))
+  expect screen_after("dadadada").contains(each("×", "Too quiet!"))
+}
+
+test "the warden shows only when he's near" {
+  var app = App.new(1)
+  expect not type_keys(edit app, "").contains("W")
+
+  while not scene.can_see_warden(app.game) { _ = type_keys(edit app, "da") }
+  expect type_keys(edit app, "").contains("W!")
+}

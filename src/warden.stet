@@ -1,6 +1,6 @@
 // The warden. After he sets out, all that he's ever told is where each turn's calls came from, so
 // nothing here can depend on where the player is.
-import random { Rng }
+import random
 import ./frogs
 import ./grid { Spot }
 
@@ -30,11 +30,12 @@ pub type Warden {
   pub readonly errand: Errand,
   // One for each spot. It's none where he isn't expecting a call.
   memories: [Memory?; grid.area],
-  whims: Rng,
+  // Seeds his choice of the next call to stroll toward.
+  whim: u64,
 }
 
-pub fn Warden.new(at: Spot, whims: Rng) -> Warden {
-  Warden { at, errand: :stroll(at), memories: [none; grid.area], whims }
+pub fn Warden.new(at: Spot, whim: u64) -> Warden {
+  Warden { at, errand: :stroll(at), memories: [none; grid.area], whim }
 }
 
 pub fn Warden.is_hunting(self) -> Bool { @errand is :hunt(_) }
@@ -96,7 +97,9 @@ fn Warden.choose_errand(edit self, calls: [Spot]) {
   if @most_suspicious() is some(spot) {
     @errand = :hunt(spot)
   } else if @is_hunting() or @at == @goal() {
-    @errand = :stroll(@whims.choice(calls) else @at)
+    var rng = random.new(@whim)
+    @errand = :stroll(rng.choice(calls) else @at)
+    @whim = rng.next()
   }
 }
 

@@ -4,7 +4,7 @@ const east_pool = Spot { x: 32, y: 9 }
 
 // He's at his post, and has just heard these calls.
 fn having_heard(calls: [Spot]) -> Warden {
-  Warden { ..Warden.new(post, random.new(1)).after_turn(calls), errand: :stroll(post) }
+  Warden { ..Warden.new(post, 1).after_turn(calls), errand: :stroll(post) }
 }
 
 fn Warden.listen(edit self, turns: Int, calls: [Spot]) {

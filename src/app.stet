@@ -1,21 +1,39 @@
 // The state of the interface, and what the player can do to it.
 import ./game { Action, Game, Refusal }
-import ./grid { Direction }
+import ./grid { Direction, Spot }
 
 pub type App {
   pub readonly seed: u32,
   pub readonly game: Game,
+  // Where a pebble would land, while the player is aiming one.
+  pub readonly aim: Spot? = none,
   // Why the last key did nothing.
   pub readonly refusal: Refusal? = none,
 }
 
 pub fn App.new(seed: u32) -> App { App { seed, game: Game.new(seed) } }
 
-pub fn App.steer(edit self, direction: Direction) { @play(:walk(direction)) }
+// Moves the aim if there is one, and otherwise the player.
+pub fn App.steer(edit self, direction: Direction) {
+  aim = @aim else return @play(:walk(direction))
+  if aim.next(direction) is some(next) { @aim_at(next) } else { @refusal = :fence }
+}
+
+// Starts to aim a pebble, or throws the one that's being aimed.
+pub fn App.aim_or_throw(edit self) {
+  if @aim is some(target) { @play(:throw(target)) } else { @aim_at(@game.player) }
+}
+
+pub fn App.cancel_aim(edit self) { (@aim, @refusal) = (none, none) }
+
+fn App.aim_at(edit self, target: Spot) {
+  @refusal = @game.throw_refusal(target)
+  if @refusal is none { @aim = target }
+}
 
 pub fn App.wait(edit self) { @play(:wait) }
 
 fn App.play(edit self, action: Action) {
-  @refusal = none
+  @cancel_aim()
   @game.play(action) catch refusal { @refusal = refusal }
 }

@@ -4,6 +4,8 @@ import ./grid { Spot }
 // How far a footstep is felt.
 pub const footstep_radius = 2
 
+pub const splash_radius = 3
+
 // Frogs this close to each other take turns.
 pub const neighbor_radius = 3
 
@@ -15,7 +17,7 @@ pub table Species | recovery: Size | label: Str {
 }
 
 // A footstep doesn't say whose it is, so the frogs can't treat the warden's differently.
-pub type Noise = footstep(Spot)
+pub type Noise = footstep(Spot) | splash(Spot)
 
 pub data Frog {
   species: Species,
@@ -31,6 +33,7 @@ pub fn Frog.is_calling(self) -> Bool { @pause == 0 }
 pub fn Frog.feels(self, noise: Noise) -> Bool {
   match noise {
     :footstep(spot) => spot.is_within(footstep_radius, @at)
+    :splash(spot) => spot.is_within(splash_radius, @at)
   }
 }
 

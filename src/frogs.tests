@@ -66,3 +66,9 @@ test "neighbors that are due back together both call, and then take turns" {
   chorus.advance([:footstep(home)])
   expect chorus.record(6) == [".x.x.x", ".x..x."]
 }
+
+test "a splash is felt three spots away, but not four" {
+  var chorus = peepers_at([-3, 4])
+  chorus.advance([:splash(home)])
+  expect chorus.calls() == [east_of_home(4)]
+}

@@ -9,8 +9,13 @@ import ./warden as keeper { Warden }
 // The frogs have been singing for this many turns when the player arrives.
 const dusk_turns = 8
 const warden_post = Spot { x: 27, y: 9 }
+const starting_pebbles = 3
+const throw_radius = 12
 
-pub type Action = walk(Direction) | wait
+// A pebble disturbs the frogs for this many turns, counting the one that it's thrown on.
+pub const ripple_turns = 4
+
+pub type Action = walk(Direction) | wait | throw(Spot)
 pub type Status = playing | caught | escaped
 
 // Why an action can't be taken. A refused action doesn't use up a turn.
@@ -18,7 +23,12 @@ pub table Refusal | message: Str {
   night_is_over   | "The night is over."
   fence           | "The fence is in the way."
   deep_water      | "The water is too deep for you."
+  no_pebbles      | "You're out of pebbles."
+  too_far         | "You can't throw any farther."
 }
+
+// Where a pebble landed, and how many turns it has disturbed the frogs for.
+pub data Ripple { at: Spot, age: Size = 0 }
 
 pub type Game {
   pub readonly marsh: Marsh,
@@ -26,6 +36,8 @@ pub type Game {
   pub readonly warden: Warden,
   pub readonly player: Spot,
   pub readonly has_kite: Bool = false,
+  pub readonly pebbles: Size = starting_pebbles,
+  pub readonly ripples: List<Ripple> = [],
   pub readonly turns: Int = 0,
 }
 
@@ -57,15 +69,21 @@ pub fn Game.play(edit self, action: Action) {
       noises.push(:footstep(@player))
     }
     :wait => {}
+    :throw(target) => @throw(target)
   }
 
   @stir(noises)
   @turns += 1
 }
 
-// The rest of a turn: the warden walks, the frogs answer everyone's noises, and he listens.
+// The rest of a turn: ripples spread, the warden walks, the frogs answer, and he listens.
 fn Game.stir(edit self, noises: [Noise]) {
-  @chorus.advance(noises + @warden.footsteps().map(step => Noise.footstep(step)))
+  @ripples.retain(ripple => ripple.age < ripple_turns)
+  for edit ripple in @ripples { ripple.age += 1 }
+
+  splashes = @ripples.map(ripple => Noise.splash(ripple.at))
+  footsteps = @warden.footsteps().map(step => Noise.footstep(step))
+  @chorus.advance(noises + splashes + footsteps)
   @warden = @warden.after_turn(@chorus.calls())
 }
 
@@ -75,4 +93,17 @@ fn Game.walk(edit self, direction: Direction) {
 
   @player = next
   if next == @marsh.kite { @has_kite = true }
+}
+
+pub fn Game.throw_refusal(self, target: Spot) -> Refusal? {
+  if @status() != :playing { return :night_is_over }
+  if @pebbles == 0 { return :no_pebbles }
+  if @player.is_within(throw_radius, target) { none } else { :too_far }
+}
+
+fn Game.throw(edit self, target: Spot) {
+  if @throw_refusal(target) is some(refusal) { fail refusal }
+
+  @pebbles -= 1
+  @ripples.push(Ripple { at: target })
 }

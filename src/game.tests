@@ -110,3 +110,32 @@ test "wherever I stand, he goes the same way" (seed: u32, hiding_place: Spot) {
     expect game.warden == twin.warden
   }
 }
+
+test "a pebble disturbs a frog for four turns, and then its own count begins" {
+  var game = field([Frog { species: :peeper, at: at(2, 15) }])
+  game.play(:throw(at(5, 15)))
+  for _ in 0..3 + 2 {
+    expect game.chorus.calls().is_empty()
+    game.play(:wait)
+  }
+
+  expect game.chorus.calls() == [at(2, 15)] and game.ripples.is_empty()
+}
+
+test "a pebble's false silence draws the warden" {
+  pool = at(12, 9)
+  var game = field([Frog { species: :bullfrog, at: pool }])
+  game.play(:throw(pool))
+  game.repeat(5, :wait)
+  expect game.warden.errand is :hunt(spot) and spot.is_within(2, pool)
+}
+
+test "I have three pebbles, and can throw twelve spots" {
+  var game = field()
+  expect game.play(:throw(at(13, 9))) fails :too_far
+  expect game == field()
+
+  game.repeat(3, :throw(at(12, 9)))
+  expect game.play(:throw(at(12, 9))) fails :no_pebbles
+  expect game.turns == 3
+}

@@ -1,7 +1,7 @@
 // Draws the marsh and everything in it.
 import extra/tui { Color, Frame, Style }
 import ./frogs { Frog, Species }
-import ./game { Game }
+import ./game { Game, Ripple }
 import ./grid { Spot }
 import ./warden
 
@@ -18,6 +18,8 @@ pub const warning_color: Color = :rgb(225, 160, 60)
 pub const alarm_color: Color = :rgb(255, 95, 85)
 pub const lantern_color: Color = :rgb(255, 220, 120)
 const gate_color: Color = :rgb(225, 190, 140)
+pub const ripple_color: Color = :rgb(170, 215, 255)
+const splash_glow: Color = :rgb(34, 56, 104)
 const water_color: Color = :rgb(62, 108, 170)
 const reed_color: Color = :rgb(62, 98, 68)
 
@@ -39,12 +41,17 @@ pub table frog_color(species: Species, is_calling: Bool) -> Color {
 // What one spot shows, which is always two characters wide.
 data Tile { text: Text, color: Color, bold: Bool = false }
 
-pub fn draw(edit frame: Frame, game: Game) {
-  left = origin(frame.columns, 2 * grid.width, 2 * game.player.x)
-  top = origin(frame.rows, grid.height, game.player.y)
+const crosshair = Tile { text: "><", color: ripple_color, bold: true }
+
+pub fn draw(edit frame: Frame, game: Game, aim: Spot?) {
+  focus = aim else game.player
+  left = origin(frame.columns, 2 * grid.width, 2 * focus.x)
+  top = origin(frame.rows, grid.height, focus.y)
   for spot in grid.spots {
-    tile = figure_at(game, spot) else ground_at(game, spot)
-    style = Style { color: tile.color, bold: tile.bold, background: glow_at(game, spot) }
+    tile = if aim == spot { crosshair } else { figure_at(game, spot) else ground_at(game, spot) }
+    is_in_splash = aim is some(target) and target.is_within(frogs.splash_radius, spot)
+    background = if is_in_splash { splash_glow } else { glow_at(game, spot) }
+    style = Style { color: tile.color, bold: tile.bold, background }
     frame.put(left + 2 * spot.x, top + spot.y, tile.text, style)
   }
 }
@@ -99,6 +106,10 @@ fn frog_tile(frog: Frog) -> Tile {
 // Light and silence have marks as well as colors, for a terminal that has none. Water always looks
 // like water, since it decides where the player can go.
 fn ground_at(game: Game, spot: Spot) -> Tile {
+  if game.ripples.any(ripple => is_on_ring(ripple, spot)) {
+    return Tile { text: if game.marsh.is_dry(spot) { "° " } else { "°≈" }, color: ripple_color }
+  }
+
   if game.marsh.is_dry(spot) {
     if is_lit(game, spot) { return Tile { text: "::", color: lantern_color } }
     if game.warden.quiet_turns(spot) is some(turns) {
@@ -113,4 +124,10 @@ fn ground_at(game: Game, spot: Spot) -> Tile {
     :reeds => Tile { text: if is_odd { "\"," } else { " \"" }, color: reed_color }
     :mud => Tile { text: "  ", color: reed_color }
   }
+}
+
+// A ripple starts as a point, and grows by one spot a turn.
+fn is_on_ring(ripple: Ripple, spot: Spot) -> Bool {
+  radius = u8(ripple.age - 1)
+  ripple.at.is_within(radius, spot) and (radius == 0 or not ripple.at.is_within(radius - 1, spot))
 }

@@ -17,10 +17,13 @@ table keys_for(direction: Direction) -> [Key; 3] {
 // This runs again after every key, so the state changes only inside a handler.
 pub fn show(edit app: App) {
   handle_keys(edit app)
-  ui.label("{title}   marsh {app.seed}   turn {app.game.turns}", align: :center)
-  ui.canvas((edit frame) => scene.draw(edit frame, app.game))
+  ui.label(
+    "{title}   marsh {app.seed}   pebbles {app.game.pebbles}   turn {app.game.turns}",
+    align: :center,
+  )
+  ui.canvas((edit frame) => scene.draw(edit frame, app.game, app.aim))
   ui.label(message(app), align: :center)
-  ui.label("arrows creep   space wait   q quit", style: Style { dim: true }, align: :center)
+  ui.label(key_help(app), style: Style { dim: true }, align: :center)
 }
 
 fn handle_keys(edit app: App) {
@@ -31,6 +34,11 @@ fn handle_keys(edit app: App) {
   }
 
   if ui.is_pressed(:char(' ')) or ui.is_pressed(:char('.')) { app.wait() }
+  if ui.is_pressed(:char('t')) or (app.aim is not none and ui.is_pressed(:enter)) {
+    app.aim_or_throw()
+  }
+
+  if ui.is_pressed(:escape) { app.cancel_aim() }
   if ui.is_pressed(:char('q')) { ui.quit() }
 }
 
@@ -38,6 +46,12 @@ fn message(app: App) -> Str {
   if app.game.status() == :escaped { return "You slip through the gate with your kite." }
   if app.game.status() == :caught { return "The lantern swings onto your face." }
   if app.refusal is some(refusal) { return refusal.message }
+  if app.aim is not none { return "Aim at timid frogs, far from where you're going." }
   if app.game.warden.is_hunting() { return "Too quiet! The warden is striding toward a silence." }
   if app.game.has_kite { "You have the kite. Get back to the gate." } else { "Fetch your kite." }
+}
+
+fn key_help(app: App) -> Str {
+  if app.aim is not none { return "arrows aim   t throw   esc cancel" }
+  "arrows creep   space wait   t toss a pebble   q quit"
 }

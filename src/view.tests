@@ -51,3 +51,27 @@ test "the warden shows only when he's near" {
   while not scene.can_see_warden(app.game) { _ = type_keys(edit app, "da") }
   expect type_keys(edit app, "").contains("W!")
 }
+
+test "aiming takes no turns, and a pebble lands where it's aimed" {
+  var app = App.new(1)
+  gate = app.game.marsh.gate
+  expect type_keys(edit app, "tddddds").contains("><") and app.game.turns == 0
+
+  expect not type_keys(edit app, each("t", "\r")).contains("><")
+  expect app.game.ripples.map(ripple => ripple.at) == [grid.Spot { x: 5, y: gate.y + 1 }]
+  expect app.game.player == gate and app.game.pebbles == 2
+  expect type_keys(edit app, " ").contains("°")
+}
+
+test "the aim stops at the end of my reach, and Esc keeps the pebble" {
+  var app = App.new(1)
+  expect type_keys(edit app, "t" + "d".repeat(20)).contains("You can't throw any farther.")
+  expect app.aim?.x == 12
+
+  _ = type_keys(edit app, "\x1b")
+  expect app.aim is none and app.game == App.new(1).game
+}
+
+test "there's no aiming without a pebble" {
+  expect screen_after("ttttttt").contains("You're out of pebbles.")
+}

@@ -6,6 +6,8 @@
   time that neighbors overlap.
 - Does someone who stands still keep frogs quiet? Here only footsteps do, since otherwise waiting
   could never fill your gap.
+- Frogs stop when someone comes close, so how can a carried one sing? Here it doesn't feel
+  footsteps, the player's or the warden's. Handling it or a splash still hushes it.
 
 ## Rules that must always hold
 1. The warden never cheats. Where he goes depends only on the calls he heard or missed, and never on

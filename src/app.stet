@@ -33,6 +33,10 @@ fn App.aim_at(edit self, target: Spot) {
 
 pub fn App.wait(edit self) { @play(:wait) }
 
+pub fn App.pick_up_or_put_down(edit self) {
+  @play(if @game.chorus.carried() is none { :pick_up } else { :put_down })
+}
+
 fn App.play(edit self, action: Action) {
   @cancel_aim()
   @game.play(action) catch refusal { @refusal = refusal }

@@ -17,7 +17,7 @@ pub table Species | recovery: Size | label: Str {
 }
 
 // A footstep doesn't say whose it is, so the frogs can't treat the warden's differently.
-pub type Noise = footstep(Spot) | splash(Spot)
+pub type Noise = footstep(Spot) | splash(Spot) | handling(Spot)
 
 pub data Frog {
   species: Species,
@@ -26,14 +26,17 @@ pub data Frog {
   hush: Size = 0,
   // The turns since its last call. This is 0 on the turn that it calls.
   pause: Size = 1,
+  is_carried: Bool = false,
 }
 
 pub fn Frog.is_calling(self) -> Bool { @pause == 0 }
 
+// Footsteps travel through the ground, so a frog that's carried doesn't feel anyone's.
 pub fn Frog.feels(self, noise: Noise) -> Bool {
   match noise {
-    :footstep(spot) => spot.is_within(footstep_radius, @at)
+    :footstep(spot) => not @is_carried and spot.is_within(footstep_radius, @at)
     :splash(spot) => spot.is_within(splash_radius, @at)
+    :handling(spot) => spot == @at
   }
 }
 
@@ -57,6 +60,30 @@ pub fn Chorus.new(take frogs: List<Frog>) -> Chorus { Chorus { frogs } }
 // Where this turn's calls come from.
 pub fn Chorus.calls(self) -> List<Spot> {
   @frogs.filter(frog => frog.is_calling()).map(frog => frog.at)
+}
+
+pub fn Chorus.carried(self) -> read Frog? { @frogs.first_where(frog => frog.is_carried) }
+
+// The position in `frogs` of the nearest frog that's beside this spot, or on it.
+pub fn Chorus.find_beside(self, spot: Spot) -> Size? {
+  nearest = try @frogs.find_min_by(frog => spot.squared_distance(frog.at))
+  if spot.is_within(1, @frogs[nearest].at) { nearest } else { none }
+}
+
+pub fn Chorus.lift(edit self, index: Size) {
+  require index < @frogs.size
+
+  @frogs[index].is_carried = true
+}
+
+pub fn Chorus.carry_to(edit self, spot: Spot) {
+  for edit frog in @frogs {
+    if frog.is_carried { frog.at = spot }
+  }
+}
+
+pub fn Chorus.set_down(edit self) {
+  for edit frog in @frogs { frog.is_carried = false }
 }
 
 pub fn Chorus.advance(edit self, noises: [Noise]) {

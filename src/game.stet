@@ -15,7 +15,7 @@ const throw_radius = 12
 // A pebble disturbs the frogs for this many turns, counting the one that it's thrown on.
 pub const ripple_turns = 4
 
-pub type Action = walk(Direction) | wait | throw(Spot)
+pub type Action = walk(Direction) | wait | throw(Spot) | pick_up | put_down
 pub type Status = playing | caught | escaped
 
 // Why an action can't be taken. A refused action doesn't use up a turn.
@@ -25,6 +25,9 @@ pub table Refusal | message: Str {
   deep_water      | "The water is too deep for you."
   no_pebbles      | "You're out of pebbles."
   too_far         | "You can't throw any farther."
+  no_frog_near    | "There's no frog within reach."
+  hands_full      | "You can carry only one frog."
+  hands_empty     | "You aren't carrying a frog."
 }
 
 // Where a pebble landed, and how many turns it has disturbed the frogs for.
@@ -62,18 +65,26 @@ pub fn Game.status(self) -> Status {
 pub fn Game.play(edit self, action: Action) {
   if @status() != :playing { fail Refusal.night_is_over }
 
-  var noises = List<Noise>()
   match action {
-    :walk(direction) => {
-      @walk(direction)
-      noises.push(:footstep(@player))
-    }
+    :walk(direction) => @walk(direction)
     :wait => {}
     :throw(target) => @throw(target)
+    :pick_up => @pick_up()
+    :put_down => @put_down()
   }
 
-  @stir(noises)
+  @chorus.carry_to(@player)
+  @stir(noises_of(action, @player))
   @turns += 1
+}
+
+// The noise that the player makes where they are. A pebble's comes from its ripples.
+fn noises_of(action: Action, player: Spot) -> List<Noise> {
+  match action {
+    :walk(_) => [:footstep(player)]
+    :pick_up | :put_down => [:handling(player)]
+    :wait | :throw(_) => []
+  }
 }
 
 // The rest of a turn: ripples spread, the warden walks, the frogs answer, and he listens.
@@ -106,4 +117,17 @@ fn Game.throw(edit self, target: Spot) {
 
   @pebbles -= 1
   @ripples.push(Ripple { at: target })
+}
+
+fn Game.pick_up(edit self) {
+  if @chorus.carried() is not none { fail Refusal.hands_full }
+
+  index = @chorus.find_beside(@player) else fail Refusal.no_frog_near
+  @chorus.lift(index)
+}
+
+fn Game.put_down(edit self) {
+  if @chorus.carried() is none { fail Refusal.hands_empty }
+
+  @chorus.set_down()
 }

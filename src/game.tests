@@ -139,3 +139,59 @@ test "I have three pebbles, and can throw twelve spots" {
   expect game.play(:throw(at(12, 9))) fails :no_pebbles
   expect game.turns == 3
 }
+
+test "a frog that I pick up resumes after its own count, and sings as I walk" {
+  var game = field([Frog { species: :green_frog, at: at(1, 10) }])
+  game.play(:pick_up)
+  for _ in 0..5 {
+    expect game.chorus.calls().is_empty()
+    game.play(:walk(:south))
+  }
+
+  expect game.chorus.calls() == [at(0, 14)]
+  game.repeat(2, :walk(:east))
+  expect game.chorus.calls() == [at(2, 14)]
+}
+
+test "a frog that I put down stays there, and feels footsteps again" {
+  var game = field([Frog { species: :peeper, at: at(1, 9) }])
+  game.play(:pick_up)
+  game.repeat(4, :walk(:south))
+  game.play(:put_down)
+  expect game.chorus.frogs[0].hush == 2
+
+  game.repeat(2, :walk(:east))
+  expect game.chorus.frogs[0].hush == 2
+  game.repeat(2, :walk(:east))
+  expect game.chorus.calls() == [at(0, 13)]
+}
+
+test "I carry one frog at a time, the nearest of those beside me" {
+  var game = field([
+    Frog { species: :peeper, at: at(2, 9) },
+    Frog { species: :green_frog, at: at(1, 10) },
+    Frog { species: :bullfrog, at: at(0, 10) },
+  ])
+  expect game.play(:put_down) fails :hands_empty
+
+  game.play(:pick_up)
+  expect game.chorus.carried()?.species == :bullfrog
+  expect game.play(:pick_up) fails :hands_full
+
+  var apart = field([Frog { species: :peeper, at: at(2, 9) }])
+  expect apart.play(:pick_up) fails :no_frog_near
+}
+
+test "a singer covers a hole that would have drawn the warden" {
+  is_carrying = each(true, false)
+  var game =
+    field([Frog { species: :peeper, at: at(0, 9) }, Frog { species: :bullfrog, at: at(1, 9) }])
+  game.play(if is_carrying { :pick_up } else { :wait })
+  for _ in 0..4 {
+    game.play(:walk(:east))
+    game.play(:walk(:west))
+  }
+
+  quiet_turns = game.warden.quiet_turns(game.player) else panic("he's listening for it")
+  expect (quiet_turns < keeper.patience) == is_carrying
+}

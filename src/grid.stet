@@ -34,11 +34,14 @@ pub fn Spot.next(self, direction: Direction) -> Spot? {
 
 pub fn Spot.steps_to(self, other: Spot) -> Size { (@x - other.x).abs() + (@y - other.y).abs() }
 
+pub fn Spot.squared_distance(self, other: Spot) -> Int {
+  (@x - other.x) * (@x - other.x) + (@y - other.y) * (@y - other.y)
+}
+
 // Whether `other` is in the disk of this radius. The disk is half a spot wider than the radius, so
 // that it looks round on a grid: a radius of 1 takes in the diagonals.
 pub fn Spot.is_within(self, radius: u8, other: Spot) -> Bool {
-  (across, down) = (@x - other.x, @y - other.y)
-  across * across + down * down <= Int(radius) * (Int(radius) + 1)
+  @squared_distance(other) <= Int(radius) * (Int(radius) + 1)
 }
 
 // One step along whichever axis has further to go.

@@ -78,10 +78,7 @@ fn glow_at(game: Game, spot: Spot) -> Color {
 }
 
 fn figure_at(game: Game, spot: Spot) -> Tile? {
-  if spot == game.player {
-    return Tile { text: if game.has_kite { "@◆" } else { "@ " }, color: player_color, bold: true }
-  }
-
+  if spot == game.player { return player_tile(game) }
   if spot == game.warden.at and can_see_warden(game) {
     text = if game.warden.is_hunting() { "W!" } else { "W " }
     return Tile { text, color: lantern_color, bold: true }
@@ -95,12 +92,27 @@ fn figure_at(game: Game, spot: Spot) -> Tile? {
   frog_tile(try game.chorus.frogs.first_where(frog => frog.at == spot))
 }
 
+fn player_tile(game: Game) -> Tile {
+  load = if game.chorus.carried() is some(frog) {
+    mark(frog)
+  } else if game.has_kite {
+    "◆"
+  } else {
+    " "
+  }
+
+  Tile { text: "@{load}", color: player_color, bold: true }
+}
+
 // A hushed frog shows the turns that it still needs.
+fn mark(frog: Frog) -> Text {
+  if frog.is_calling() { "♪" } else if frog.hush > 0 { "{frog.hush}" } else { " " }
+}
+
 fn frog_tile(frog: Frog) -> Tile {
   is_calling = frog.is_calling()
-  mark = if is_calling { "♪" } else if frog.hush > 0 { "{frog.hush}" } else { " " }
   color = frog_color(frog.species, is_calling)
-  Tile { text: "{letter(frog.species)}{mark}", color, bold: is_calling }
+  Tile { text: "{letter(frog.species)}{mark(frog)}", color, bold: is_calling }
 }
 
 // Light and silence have marks as well as colors, for a terminal that has none. Water always looks

@@ -38,6 +38,7 @@ fn handle_keys(edit app: App) {
     app.aim_or_throw()
   }
 
+  if ui.is_pressed(:char('f')) { app.pick_up_or_put_down() }
   if ui.is_pressed(:escape) { app.cancel_aim() }
   if ui.is_pressed(:char('q')) { ui.quit() }
 }
@@ -53,5 +54,5 @@ fn message(app: App) -> Str {
 
 fn key_help(app: App) -> Str {
   if app.aim is not none { return "arrows aim   t throw   esc cancel" }
-  "arrows creep   space wait   t toss a pebble   q quit"
+  "arrows creep   space wait   f lift or drop a frog   t toss a pebble   q quit"
 }

@@ -10,7 +10,7 @@ const spacing_radius = 2
 pub const max_neighbors = 3
 
 // The share of frogs that aren't of their colony's species.
-const stray_percent = 25
+const stray_percent = 15
 
 // The marsh is divided among these, so that some ways across are bolder than others.
 const colony_species: [Species; 10] = [
@@ -18,7 +18,7 @@ const colony_species: [Species; 10] = [
   :peeper,
   :peeper,
   :peeper,
-  :green_frog,
+  :peeper,
   :green_frog,
   :green_frog,
   :bullfrog,

@@ -2,9 +2,9 @@
 import ./grid { Spot }
 
 // How far a footstep is felt.
-pub const footstep_radius = 2
+pub const footstep_radius = 3
 
-pub const splash_radius = 3
+pub const splash_radius = 4
 
 // Frogs this close to each other take turns.
 pub const neighbor_radius = 3

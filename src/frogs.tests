@@ -49,10 +49,10 @@ test "another footstep starts the count again" {
   expect chorus.calls().is_empty() and chorus.record(5) == ["....x"]
 }
 
-test "a footstep is felt two spots away, but not three" {
-  var chorus = peepers_at([-2, 3])
+test "a footstep is felt three spots away, but not four" {
+  var chorus = peepers_at([-3, 4])
   chorus.advance([:footstep(home)])
-  expect chorus.calls() == [east_of_home(3)]
+  expect chorus.calls() == [east_of_home(4)]
 }
 
 test "a neighbor makes way for a frog that's due back" {
@@ -67,8 +67,8 @@ test "neighbors that are due back together both call, and then take turns" {
   expect chorus.record(6) == [".x.x.x", ".x..x."]
 }
 
-test "a splash is felt three spots away, but not four" {
-  var chorus = peepers_at([-3, 4])
+test "a splash is felt four spots away, but not five" {
+  var chorus = peepers_at([-4, 5])
   chorus.advance([:splash(home)])
-  expect chorus.calls() == [east_of_home(4)]
+  expect chorus.calls() == [east_of_home(5)]
 }

@@ -13,7 +13,7 @@ const starting_pebbles = 3
 const throw_radius = 12
 
 // A pebble disturbs the frogs for this many turns, counting the one that it's thrown on.
-pub const ripple_turns = 4
+pub const ripple_turns = 8
 
 pub type Action = walk(Direction) | wait | throw(Spot) | pick_up | put_down
 pub type Status = playing | caught | escaped

@@ -48,10 +48,10 @@ test "my footsteps hush a frog, and it resumes while I stand beside it" {
 
 test "the warden's footsteps hush a frog at the same distance, and for as long" {
   var game = field([Frog { species: :green_frog, at: at(20, 9) }], post: at(38, 9))
-  while game.warden.at != at(23, 9) { game.play(:wait) }
+  while game.warden.at != at(24, 9) { game.play(:wait) }
   expect game.chorus.frogs[0].hush == 0
 
-  game.repeat(3, :wait)
+  game.repeat(4, :wait)
   expect game.warden.at == at(20, 9)
   for _ in 0..5 {
     expect game.chorus.calls().is_empty()
@@ -75,10 +75,10 @@ test "he's blind to me two steps away, and catches me beside him" {
 test "he finds me by the hole that I make" {
   var game = field([Frog { species: :bullfrog, at: at(2, 9) }], post: at(20, 9))
   game.play(:walk(:east))
-  game.repeat(5, :wait)
+  game.repeat(6, :wait)
   expect game.warden.is_hunting()
 
-  while game.status() == :playing and game.turns < 9 { game.play(:wait) }
+  while game.status() == :playing and game.warden.is_hunting() { game.play(:wait) }
   expect game.status() == :caught
 }
 
@@ -111,10 +111,10 @@ test "wherever I stand, he goes the same way" (seed: u32, hiding_place: Spot) {
   }
 }
 
-test "a pebble disturbs a frog for four turns, and then its own count begins" {
+test "a pebble disturbs a frog for eight turns, and then its own count begins" {
   var game = field([Frog { species: :peeper, at: at(2, 15) }])
   game.play(:throw(at(5, 15)))
-  for _ in 0..3 + 2 {
+  for _ in 0..7 + 2 {
     expect game.chorus.calls().is_empty()
     game.play(:wait)
   }
@@ -126,8 +126,8 @@ test "a pebble's false silence draws the warden" {
   pool = at(12, 9)
   var game = field([Frog { species: :bullfrog, at: pool }])
   game.play(:throw(pool))
-  game.repeat(5, :wait)
-  expect game.warden.errand is :hunt(spot) and spot.is_within(2, pool)
+  game.repeat(6, :wait)
+  expect game.warden.errand is :hunt(spot) and spot.is_within(3, pool)
 }
 
 test "I have three pebbles, and can throw twelve spots" {
@@ -160,7 +160,7 @@ test "a frog that I put down stays there, and feels footsteps again" {
   game.play(:put_down)
   expect game.chorus.frogs[0].hush == 2
 
-  game.repeat(2, :walk(:east))
+  game.repeat(3, :walk(:east))
   expect game.chorus.frogs[0].hush == 2
   game.repeat(2, :walk(:east))
   expect game.chorus.calls() == [at(0, 13)]

@@ -138,8 +138,8 @@ fn ground_at(game: Game, spot: Spot) -> Tile {
   }
 }
 
-// A ripple starts as a point, and grows by one spot a turn.
+// A ripple starts as a point, grows by one spot a turn to the edge of the splash, and repeats.
 fn is_on_ring(ripple: Ripple, spot: Spot) -> Bool {
-  radius = u8(ripple.age - 1)
+  radius = u8((ripple.age - 1) % (frogs.splash_radius + 1))
   ripple.at.is_within(radius, spot) and (radius == 0 or not ripple.at.is_within(radius - 1, spot))
 }

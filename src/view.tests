@@ -79,8 +79,8 @@ test "there's no aiming without a pebble" {
 test "f picks up a frog, which counts down and sings beside me, and puts it down again" {
   var app = App.new(3)
   expect type_keys(edit app, "f").contains("no frog within reach")
-  expect type_keys(edit app, "df").contains("@5")
-  expect type_keys(edit app, "     ").contains("@♪")
+  expect type_keys(edit app, "df").contains("@2")
+  expect type_keys(edit app, "  ").contains("@♪")
 
   _ = type_keys(edit app, "f")
   expect app.game.chorus.carried() is none

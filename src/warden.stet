@@ -5,14 +5,14 @@ import ./frogs
 import ./grid { Spot }
 
 // A call fills the spots this close to its frog.
-pub const call_radius = 2
+pub const call_radius = 3
 pub const lantern_radius = 1
 
 // An undisturbed chorus leaves a spot quiet for up to this many turns.
 pub const usual_pause = 3
 
 // A spot that has been quiet for this many turns has been quiet too long.
-pub const patience = 6
+pub const patience = 7
 const hunting_steps = 2
 
 // He'd walk this many more steps to reach a silence that's one turn fresher.

@@ -12,12 +12,12 @@ fn Warden.listen(edit self, turns: Int, calls: [Spot]) {
 }
 
 fn Warden.is_hunting_near(self, pool: Spot) -> Bool {
-  @errand is :hunt(spot) and spot.is_within(2, pool)
+  @errand is :hunt(spot) and spot.is_within(3, pool)
 }
 
-test "he hurries toward a patch on its sixth quiet turn, and not before" {
+test "he hurries toward a patch on its seventh quiet turn, and not before" {
   var warden = having_heard([west_pool])
-  warden.listen(5, [])
+  warden.listen(6, [])
   expect not warden.is_hunting() and warden.at == post
 
   warden.listen(1, [])
@@ -33,14 +33,14 @@ test "he doesn't miss calls where he has never heard any" {
 
 test "he loses interest when a call fills the gap" {
   var warden = having_heard([west_pool])
-  warden.listen(7, [])
+  warden.listen(8, [])
   warden.listen(1, [west_pool])
   expect warden.errand == :stroll(west_pool) and warden.footsteps().size == 1
 }
 
 test "of two silences that are as old, he takes the nearer" {
   var warden = having_heard([west_pool, east_pool])
-  warden.listen(6, [])
+  warden.listen(7, [])
   expect warden.is_hunting_near(east_pool)
 }
 
@@ -48,15 +48,15 @@ test "of two silences that are as near, he takes the fresher" {
   var warden = having_heard([])
   (old_pool, fresh_pool) =
     each((west_pool, Spot { x: 37, y: 9 }), (Spot { x: 37, y: 9 }, west_pool))
-  warden.memories[old_pool.index()] = Memory { caller: old_pool, quiet_turns: 8 }
-  warden.memories[fresh_pool.index()] = Memory { caller: fresh_pool, quiet_turns: 6 }
+  warden.memories[old_pool.index()] = Memory { caller: old_pool, quiet_turns: 9 }
+  warden.memories[fresh_pool.index()] = Memory { caller: fresh_pool, quiet_turns: 7 }
   warden.listen(1, [])
   expect warden.errand == :hunt(fresh_pool)
 }
 
 test "he shines his lantern on all of a silent patch, and then gives it up" {
   var warden = having_heard([east_pool])
-  var unlit = grid.spots.filter(spot => spot.is_within(2, east_pool))
+  var unlit = grid.spots.filter(spot => spot.is_within(3, east_pool))
   for _ in 0..30 {
     steps = warden.footsteps()
     unlit.retain(spot => not steps.any(step => step.is_within(1, spot)))
@@ -68,7 +68,7 @@ test "he shines his lantern on all of a silent patch, and then gives it up" {
 
 test "he doesn't wonder at a frog that stops as he walks up to it" {
   var warden = Warden { ..having_heard([]), errand: :stroll(east_pool) }
-  warden.listen(9, [east_pool])
+  warden.listen(8, [east_pool])
   for _ in 0..20 {
     warden.listen(1, [])
     expect not warden.is_hunting()

@@ -1,0 +1,128 @@
+// Simple bots play many marshes, to check that the game rewards the tricks that it's about.
+import ./frogs
+import ./game { Action, Game }
+import ./grid { Direction, Spot }
+import ./warden
+
+const marsh_count = 100
+const max_turns = 400
+
+data Tricks { waits: Bool = false, carries: Bool = false }
+data Record { wins: Int = 0, turns: Int = 0, hunted_turns: Int = 0 }
+
+fn has_peeper_near(night: Game, spot: Spot) -> Bool {
+  night.chorus.frogs.any(frog => {
+    frog.species == :peeper and frog.at.is_within(warden.call_radius, spot)
+  })
+}
+
+// The cost of walking from each dry spot to the goal. A bot that waits keeps near the peepers.
+fn route_to(night: Game, goal: Spot, tricks: Tricks) -> Map<Spot, Int> {
+  var costs = Map.of_pairs([(goal, 0)]), pending = Deque<Spot>()
+  pending.push_back(goal)
+  while pending.pop_front() is some(spot) {
+    cost = costs[spot] + if tricks.waits and not has_peeper_near(night, spot) { 8 } else { 1 }
+    for direction in Direction.all {
+      next = spot.next(direction) else continue
+      if night.marsh.is_dry(next) and (not costs.has(next) or cost < costs[next]) {
+        costs[next] = cost
+        pending.push_back(next)
+      }
+    }
+  }
+
+  costs
+}
+
+// The step that gains the most ground while giving the lantern a wide berth.
+fn best_step(night: Game, route: Map<Spot, Int>) -> Action {
+  var options: List<(Action, Spot)> = [(:wait, night.player)]
+  for direction in Direction.all {
+    if night.player.next(direction) is some(next) and route.has(next) {
+      options.push((:walk(direction), next))
+    }
+  }
+
+  (action, _) = options.min_by(((_, spot)) => {
+    route[spot] + 2 * max(20 - spot.squared_distance(night.warden.at), 0)
+  }) else panic("waiting is always an option")
+
+  action
+}
+
+// Whether another step would keep a peeper quiet for too long.
+fn should_wait(night: Game) -> Bool {
+  night.chorus.frogs.any(frog => {
+    frog.species == :peeper
+      and frog.at.is_within(frogs.footstep_radius, night.player)
+      and frog.hush > 0
+      and frog.pause + frog.hush >= warden.patience - 1
+  })
+}
+
+fn can_pick_up_peeper(night: Game) -> Bool {
+  index = night.chorus.find_beside(night.player) else return false
+  night.chorus.frogs[index].species == :peeper and night.chorus.carried() is none
+}
+
+fn choose(night: Game, route: Map<Spot, Int>, tricks: Tricks) -> Action {
+  if not night.warden.at.is_within(5, night.player) {
+    if tricks.carries and can_pick_up_peeper(night) { return :pick_up }
+    if tricks.waits and should_wait(night) { return :wait }
+  }
+
+  best_step(night, route)
+}
+
+fn play_marshes(tricks: Tricks) -> Record {
+  var record = Record {}
+  for seed in 0..marsh_count {
+    var night = Game.new(u32(seed))
+    way_out = route_to(night, night.marsh.kite, tricks)
+    way_home = route_to(night, night.marsh.gate, tricks)
+    while night.status() == :playing and night.turns < max_turns {
+      night.play(choose(night, if night.has_kite { way_home } else { way_out }, tricks))
+      if night.warden.is_hunting() { record.hunted_turns += 1 }
+    }
+
+    record.turns += night.turns
+    if night.status() == :escaped { record.wins += 1 }
+  }
+
+  record
+}
+
+fn Record.percent_hunted(self) -> Int { 100 * @hunted_turns / @turns }
+
+test "running usually loses, and waiting and carrying a singer both help" {
+  set_time_limit(120s)
+  runner = play_marshes(Tricks {})
+  waiter = play_marshes(Tricks { waits: true })
+  carrier = play_marshes(Tricks { waits: true, carries: true })
+  expect runner.wins < waiter.wins < carrier.wins
+  expect runner.wins < marsh_count / 2 < carrier.wins
+  expect runner.percent_hunted() > waiter.percent_hunted() > carrier.percent_hunted()
+}
+
+test "a pebble among timid frogs usually brings the warden there" {
+  set_time_limit(120s)
+  var throws = 0, visits = 0
+  for seed in 0..marsh_count {
+    var night = Game.new(u32(seed))
+    target = grid.spots.last_where(spot => {
+      spot.x >= 9 and night.throw_refusal(spot) is none and not has_peeper_near(night, spot)
+    }) else continue
+
+    night.play(:throw(target))
+    throws += 1
+    while night.turns < 20 and night.status() == :playing {
+      night.play(:wait)
+      if night.warden.at.is_within(frogs.splash_radius, target) {
+        visits += 1
+        break
+      }
+    }
+  }
+
+  expect throws > marsh_count / 2 and visits > throws * 3 / 4
+}

@@ -67,7 +67,7 @@ fn can_pick_up_peeper(night: Game) -> Bool {
 
 fn choose(night: Game, route: Map<Spot, Int>, tricks: Tricks) -> Action {
   if not night.warden.at.is_within(5, night.player) {
-    if tricks.carries and can_pick_up_peeper(night) { return :pick_up }
+    if tricks.carries and not night.has_kite and can_pick_up_peeper(night) { return :pick_up }
     if tricks.waits and should_wait(night) { return :wait }
   }
 

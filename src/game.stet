@@ -27,6 +27,7 @@ pub table Refusal | message: Str {
   too_far         | "You can't throw any farther."
   no_frog_near    | "There's no frog within reach."
   hands_full      | "You can carry only one frog."
+  holding_kite    | "The kite takes both hands."
   hands_empty     | "You aren't carrying a frog."
 }
 
@@ -103,7 +104,12 @@ fn Game.walk(edit self, direction: Direction) {
   if not @marsh.is_dry(next) { fail Refusal.deep_water }
 
   @player = next
-  if next == @marsh.kite { @has_kite = true }
+  if next == @marsh.kite and not @has_kite {
+    @has_kite = true
+
+    // The kite takes both hands, so a singer hops off where the player last stood.
+    @chorus.set_down()
+  }
 }
 
 pub fn Game.throw_refusal(self, target: Spot) -> Refusal? {
@@ -120,6 +126,7 @@ fn Game.throw(edit self, target: Spot) {
 }
 
 fn Game.pick_up(edit self) {
+  if @has_kite { fail Refusal.holding_kite }
   if @chorus.carried() is not none { fail Refusal.hands_full }
 
   index = @chorus.find_beside(@player) else fail Refusal.no_frog_near

@@ -195,3 +195,12 @@ test "a singer covers a hole that would have drawn the warden" {
   quiet_turns = game.warden.quiet_turns(game.player) else panic("he's listening for it")
   expect (quiet_turns < keeper.patience) == is_carrying
 }
+
+test "the kite takes both hands" {
+  var game = field([Frog { species: :peeper, at: at(1, 9) }])
+  game.play(:pick_up)
+  game.repeat(3, :walk(:east))
+  expect game.has_kite and game.chorus.carried() is none
+  expect game.chorus.frogs[0].at == at(2, 9) and game.chorus.frogs[0].hush == 2
+  expect game.play(:pick_up) fails :holding_kite
+}

@@ -5,13 +5,18 @@ import ./grid { Direction, Spot }
 pub type App {
   pub readonly seed: u32,
   pub readonly game: Game,
+  pub readonly is_reading_help: Bool = false,
   // Where a pebble would land, while the player is aiming one.
   pub readonly aim: Spot? = none,
   // Why the last key did nothing.
   pub readonly refusal: Refusal? = none,
 }
 
-pub fn App.new(seed: u32) -> App { App { seed, game: Game.new(seed) } }
+pub fn App.new(seed: u32) -> App { App { seed, game: Game.new(seed), is_reading_help: true } }
+
+pub fn App.start_night(edit self, seed: u32) { self = App { seed, game: Game.new(seed) } }
+
+pub fn App.toggle_help(edit self) { @is_reading_help = not @is_reading_help }
 
 // Moves the aim if there is one, and otherwise the player.
 pub fn App.steer(edit self, direction: Direction) {

@@ -73,8 +73,10 @@ fn glow_at(game: Game, spot: Spot) -> Color {
   if quiet_turns >= warden.patience { return :rgb(62, 12, 16) }
   if quiet_turns >= warning_turns { return :rgb(30, 20, 8) }
 
+  // Ponds are bluer, so that it's plain which frogs are sitting in one.
   fade = u8(quiet_turns)
-  :rgb(13 - fade, 42 - 4 * fade, 44 - 3 * fade)
+  if not game.marsh.is_dry(spot) { return :rgb(12 - fade, 36 - 6 * fade, 68 - 9 * fade) }
+  :rgb(14 - 2 * fade, 44 - 8 * fade, 40 - 6 * fade)
 }
 
 fn figure_at(game: Game, spot: Spot) -> Tile? {

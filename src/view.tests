@@ -2,6 +2,12 @@
 
 const right = "\x1b[C"
 
+fn in_marsh(seed: u32) -> App {
+  var app = App.new(seed)
+  app.toggle_help()
+  app
+}
+
 fn type_keys(edit app: App, keys: Str, size: (Int, Int) = (80, 24)) -> Text {
   var session = ui.Session.new(size)
   session.send_keys(keys, uses_alt: false)
@@ -10,7 +16,7 @@ fn type_keys(edit app: App, keys: Str, size: (Int, Int) = (80, 24)) -> Text {
 
 // Returns the text on the screen after these keys are typed in marsh 1.
 fn screen_after(keys: Str, size: (Int, Int) = (80, 24)) -> Text {
-  var app = App.new(1)
+  var app = in_marsh(1)
   type_keys(edit app, keys, size)
 }
 
@@ -19,7 +25,7 @@ test "the screen shows me, the kite and the keys" {
 }
 
 test "arrows, wasd and hjkl all walk" {
-  var app = App.new(1)
+  var app = in_marsh(1)
   screen = type_keys(edit app, each(right, "d", "l"))
   expect app.game.player.x == 1 and screen.contains("╫╫@") and screen.contains("turn 1")
 }
@@ -40,12 +46,15 @@ test "frogs show their calls, and hushed ones count down" {
 }
 
 test "a gap is marked as it grows, and then rouses the warden" {
-  expect not screen_after("").contains(each("·", "×", "Too quiet!"))
-  expect screen_after("dadadada").contains(each("×", "Too quiet!"))
+  // The legend has one of each mark.
+  (calm, uneasy, roused) = (screen_after(""), screen_after("dada"), screen_after("dadadada"))
+  expect calm.count("·") == 1 and uneasy.count("·") > 1
+  expect calm.count("×") == 1 and roused.count("×") > 1
+  expect not calm.contains("Too quiet!") and roused.contains("Too quiet!")
 }
 
 test "the warden shows only when he's near" {
-  var app = App.new(1)
+  var app = in_marsh(1)
   expect not type_keys(edit app, "").contains("W")
 
   while not scene.can_see_warden(app.game) { _ = type_keys(edit app, "da") }
@@ -53,7 +62,7 @@ test "the warden shows only when he's near" {
 }
 
 test "aiming takes no turns, and a pebble lands where it's aimed" {
-  var app = App.new(1)
+  var app = in_marsh(1)
   gate = app.game.marsh.gate
   expect type_keys(edit app, "tddddds").contains("><") and app.game.turns == 0
 
@@ -64,12 +73,12 @@ test "aiming takes no turns, and a pebble lands where it's aimed" {
 }
 
 test "the aim stops at the end of my reach, and Esc keeps the pebble" {
-  var app = App.new(1)
+  var app = in_marsh(1)
   expect type_keys(edit app, "t" + "d".repeat(20)).contains("You can't throw any farther.")
   expect app.aim?.x == 12
 
   _ = type_keys(edit app, "\x1b")
-  expect app.aim is none and app.game == App.new(1).game
+  expect app.aim is none and app.game == in_marsh(1).game
 }
 
 test "there's no aiming without a pebble" {
@@ -77,11 +86,39 @@ test "there's no aiming without a pebble" {
 }
 
 test "f picks up a frog, which counts down and sings beside me, and puts it down again" {
-  var app = App.new(3)
+  var app = in_marsh(3)
   expect type_keys(edit app, "f").contains("no frog within reach")
   expect type_keys(edit app, "df").contains("@2")
   expect type_keys(edit app, "  ").contains("@♪")
 
   _ = type_keys(edit app, "f")
   expect app.game.chorus.carried() is none
+}
+
+test "the rules come first, and reading them takes no turns" {
+  var app = App.new(1)
+  expect type_keys(edit app, "ddtf").contains("bullfrog    9 turns")
+  expect type_keys(edit app, each("\r", " ")).contains("turn 0")
+  expect type_keys(edit app, "?").contains("Press Enter")
+  expect app.game == Game.new(1)
+}
+
+test "after I'm caught, I can try again or go on to the next marsh" {
+  var app = in_marsh(1)
+  expect type_keys(edit app, "drn").contains("turn 1")
+  expect type_keys(edit app, "ad".repeat(40)).contains("Caught after")
+
+  (key, seed) = each(("r", u32(1)), ("n", u32(2)))
+  expect type_keys(edit app, key).contains("marsh {seed} ")
+  expect app.game == Game.new(seed)
+}
+
+test "any keys work on a screen of any size" (seed: u32, choices: List<u8>, size: (u8, u8)) {
+  keys = "wasdddtf ?rn"
+  var app = in_marsh(seed), session = ui.Session.new((Int(size.0) % 100, Int(size.1) % 30))
+  for choice in choices.first_items(40) {
+    session.send_event(:key(:char(Char(keys[Int(choice) % keys.size])), :plain))
+    _ = session.render((edit provider) => with ui.View = edit provider { show(edit app) })
+    expect app.game.marsh.is_dry(app.game.player)
+  }
 }

@@ -59,6 +59,14 @@ pub fn Chorus.new(take frogs: List<Frog>) -> Chorus { Chorus { frogs } }
 
 // Where this turn's calls come from.
 pub fn Chorus.calls(self) -> List<Spot> {
+  claim every frog in @frogs {
+    if frog.pause == 0 { result.has(frog.at) }
+  }
+
+  claim every spot in result {
+    any frog in @frogs { frog.pause == 0 and frog.at == spot }
+  }
+
   @frogs.filter(frog => frog.is_calling()).map(frog => frog.at)
 }
 
@@ -86,7 +94,49 @@ pub fn Chorus.set_down(edit self) {
   for edit frog in @frogs { frog.is_carried = false }
 }
 
+// The rule for hushing and resuming, over one turn.
+pub spec fn keeps_count(before: Frog, after: Frog, is_disturbed: Bool) -> Bool {
+  if is_disturbed {
+    return after.hush == before.species.recovery and after.pause > 0
+  }
+
+  if before.hush > 1 { return after.hush == before.hush - 1 and after.pause > 0 }
+  after.hush == 0 and (before.hush == 0 or after.pause == 0)
+}
+
+pub spec fn is_same_frog(before: Frog, after: Frog) -> Bool {
+  after.species == before.species
+    and after.at == before.at
+    and after.is_carried == before.is_carried
+}
+
+spec fn are_neighbors(one: Frog, other: Frog) -> Bool {
+  one.at.is_within(neighbor_radius, other.at)
+}
+
 pub fn Chorus.advance(edit self, noises: [Noise]) {
+  claim @frogs.size == (old @frogs).size
+  claim every i, before in old @frogs {
+    is_same_frog(before, @frogs[i])
+      and keeps_count(before, @frogs[i], noises.any(noise => before.feels(noise)))
+  }
+
+  // Neighbors call together only if both were due back on this turn.
+  claim every i, one in @frogs {
+    every j, other in @frogs {
+      if i != j and one.pause == 0 and other.pause == 0 and are_neighbors(one, other) {
+        (old @frogs)[i].hush == 1
+      }
+    }
+  }
+
+  // A frog that isn't hushed or taking a breath is silent only because a neighbor is calling.
+  claim every i, frog in @frogs {
+    if frog.hush == 0 and (old @frogs)[i].pause > 0 {
+      any other in @frogs { other.pause == 0 and are_neighbors(other, frog) }
+    }
+  }
+
   @frogs = @frogs.map(frog => frog.after_turn(noises.any(noise => frog.feels(noise))))
   fill_pauses(edit @frogs)
 }
@@ -94,8 +144,18 @@ pub fn Chorus.advance(edit self, noises: [Noise]) {
 // Lets each ready frog call unless a neighbor already is. Those that have waited longest go first,
 // so a frog with n neighbors never waits for more than n turns.
 fn fill_pauses(edit frogs: [Frog]) {
+  claim only_adds_calls(old frogs, frogs), adds_no_overlap(old frogs, frogs)
+  claim every frog in frogs {
+    if frog.is_ready() { has_call_near(frogs, frog.at) }
+  }
+
   order = List.filled_by(frogs.size, index => index).sorted_by(index => -frogs[index].pause)
-  for index in order {
+  for done, index in order {
+    invariant only_adds_calls(old frogs, frogs), adds_no_overlap(old frogs, frogs)
+    invariant every i in order[..done] {
+      if frogs[i].is_ready() { has_call_near(frogs, frogs[i].at) }
+    }
+
     if frogs[index].is_ready() and not has_call_near(frogs, frogs[index].at) {
       frogs[index].pause = 0
     }
@@ -104,4 +164,34 @@ fn fill_pauses(edit frogs: [Frog]) {
 
 fn has_call_near(frogs: [Frog], spot: Spot) -> Bool {
   frogs.any(frog => frog.is_calling() and frog.at.is_within(neighbor_radius, spot))
+}
+
+spec fn only_adds_calls(before: [Frog], after: [Frog]) -> Bool {
+  after.size == before.size and every i, frog in before {
+    after[i] == frog or (frog.is_ready() and after[i] == Frog { ..frog, pause: 0 })
+  }
+}
+
+spec fn adds_no_overlap(before: [Frog], after: [Frog]) -> Bool {
+  after.size == before.size and every i, one in after {
+    every j, other in after {
+      if i != j and one.pause == 0 and other.pause == 0 and are_neighbors(one, other) {
+        before[i].pause == 0
+      }
+    }
+  }
+}
+
+// The count as a player would check it: disturb a frog, leave it alone, and listen for its first
+// call. Whatever else goes on in the marsh, that comes neither early nor late.
+pub proof fn resumes_on_time(history: [Frog]) {
+  require history.size >= 2, keeps_count(history[0], history[1], true)
+  require every turn in 2..history.size { keeps_count(history[turn - 1], history[turn], false) }
+
+  spec due = 1 + history[0].species.recovery
+  claim every turn in 1..min(due, history.size) { history[turn].pause > 0 }
+  claim if due < history.size { history[due].pause == 0 }
+  claim history[history.size - 1].hush == max(due - (history.size - 1), 0)
+
+  if history.size > 2 { resumes_on_time(history[..history.size - 1]) }
 }

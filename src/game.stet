@@ -59,11 +59,50 @@ fn Game.at_dusk(marsh: Marsh, take chorus: Chorus, warden: Warden) -> Game {
 }
 
 pub fn Game.status(self) -> Status {
+  claim (result == :escaped) == (@has_kite and @player == @marsh.gate)
+  claim (result == :caught)
+    == (result != :escaped
+      and (@player.x - @warden.at.x).abs() <= 1
+      and (@player.y - @warden.at.y).abs() <= 1)
+
   if @has_kite and @player == @marsh.gate { return :escaped }
   if @warden.lights(@player) { :caught } else { :playing }
 }
 
+// Whether a foot, the player's or the warden's, falls near this spot in a turn.
+spec fn has_footstep_near(spot: Spot, action: Action, player: Spot, warden: Warden) -> Bool {
+  (action is :walk(_) and player.is_within(frogs.footstep_radius, spot))
+    or any step in warden.footsteps() { step.is_within(frogs.footstep_radius, spot) }
+}
+
 pub fn Game.play(edit self, action: Action) {
+  claim if fails { self == old self }
+  claim if action == :wait { succeeds == ((old self).status() == :playing) }
+
+  // The warden's next state comes from his last one and this turn's calls, and from nothing else.
+  claim if succeeds { @warden == (old @warden).after_turn(@chorus.calls()) }
+
+  // Every frog keeps its count, and these are the only things that disturb one.
+  claim @chorus.frogs.size == (old @chorus).frogs.size
+  claim if succeeds {
+    every i, frog in @chorus.frogs {
+      frog.species == (old @chorus).frogs[i].species
+        and frogs.keeps_count(
+          (old @chorus).frogs[i],
+          frog,
+          (not frog.is_carried and has_footstep_near(frog.at, action, @player, old @warden))
+            or @ripples.any(ripple => ripple.at.is_within(frogs.splash_radius, frog.at))
+            or (action is :pick_up | :put_down and frog.at == @player),
+        )
+    }
+  }
+
+  // The player moves only by a step onto dry land, and gets the kite only by reaching it.
+  claim @marsh == old @marsh
+  claim @player == old @player
+    or (action is :walk(_) and @player.steps_to(old @player) == 1 and @marsh.is_dry(@player))
+  claim @has_kite == (old @has_kite or (@player != old @player and @player == @marsh.kite))
+
   if @status() != :playing { fail Refusal.night_is_over }
 
   match action {

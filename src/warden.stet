@@ -53,6 +53,13 @@ pub fn Warden.quiet_turns(self, spot: Spot) -> Size? { @memories[spot.index()]?.
 
 // Where his feet will fall in the coming turn. He has waders, so water doesn't stop him.
 pub fn Warden.footsteps(self) -> List<Spot> {
+  // He walks straight for his goal, and no move of his is without its footstep.
+  claim result.size == min(@at.steps_to(@goal()), if @is_hunting() { 2 } else { 1 })
+  claim every i, step in result {
+    step.steps_to(@goal()) == @at.steps_to(@goal()) - (i + 1)
+      and step.steps_to(if i == 0 { @at } else { result[i - 1] }) == 1
+  }
+
   var steps = List<Spot>(), at = @at
   for _ in 0..if @is_hunting() { hunting_steps } else { 1 } {
     if at == @goal() { break }
@@ -63,13 +70,40 @@ pub fn Warden.footsteps(self) -> List<Spot> {
   steps
 }
 
+spec fn Warden.is_too_quiet(self, spot: Spot) -> Bool {
+  @quiet_turns(spot) is some(turns) and turns >= patience
+}
+
 // The warden after he has taken his footsteps, listened to these calls and chosen where to go next.
 pub fn Warden.after_turn(self, calls: [Spot]) -> Warden {
+  claim result.at == (@footsteps().last() else @at)
+
+  // A call fills the spots around it. Any other spot is a turn quieter, unless he explains it away.
+  claim every spot: Spot {
+    if calls.any(call => call.is_within(call_radius, spot)) {
+      result.quiet_turns(spot) == 0
+    } else if @memories[spot.index()] is some(memory)
+        and not @footsteps().any(step => explains_silence(step, spot, memory)) {
+      result.quiet_turns(spot) is some(turns) and turns == memory.quiet_turns + 1
+    } else {
+      result.quiet_turns(spot) is none
+    }
+  }
+
+  claim if result.errand is :hunt(spot) { result.is_too_quiet(spot) }
+  claim every spot: Spot {
+    if result.is_too_quiet(spot) { result.is_hunting() }
+  }
+
+  claim if result.errand is :stroll(spot) {
+    calls.has(spot) or @errand == :stroll(spot) or spot == result.at
+  }
+
   var next = self
   steps = @footsteps()
   next.at = steps.last() else @at
-  for index, spot in grid.spots {
-    next.memories[index] = remember(@memories[index], spot, calls, steps)
+  for index in 0..grid.area {
+    next.memories[index] = remember(@memories[index], grid.spot_at(index), calls, steps)
   }
 
   next.choose_errand(calls)
@@ -106,8 +140,17 @@ fn Warden.choose_errand(edit self, calls: [Spot]) {
 // Of the spots that have been quiet too long, he favors the near and the fresh, which leads him up
 // a trail and not down it.
 fn Warden.most_suspicious(self) -> Spot? {
+  claim if result is some(spot) { @is_too_quiet(spot) }
+  claim every spot: Spot {
+    if @is_too_quiet(spot) { result is not none }
+  }
+
   var best: Spot? = none, best_cost = 0
   for index in 0..grid.area {
+    invariant every spot: Spot {
+      if spot.index() < index and @is_too_quiet(spot) { best is not none }
+    }
+
     if @memories[index] is some(memory) and memory.quiet_turns >= patience {
       spot = grid.spot_at(index)
       cost = @at.steps_to(spot) + steps_per_turn_fresher * memory.quiet_turns

@@ -36,3 +36,17 @@ test "it says so if there's no terminal" {
   Terminal.attached = false
   expect main() == 1 and Log.lines.any(line => line.contains("can't use the terminal"))
 }
+
+test "--marsh chooses the marsh" {
+  run_as_written()
+  Env.arguments = ["--marsh", "4294967295"]
+  Stdin.after(1s, "\r")
+  Stdin.after(2s, "q")
+  expect main() == 0 and Stdout.out.contains("4294967295")
+}
+
+test "a marsh's number has to be in range" {
+  run_as_written()
+  Env.arguments = ["--marsh", each("-1", "4294967296", "fen")]
+  expect main() == 2 and Terminal.mode is :normal
+}

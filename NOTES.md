@@ -19,3 +19,19 @@
 5. The warden hurries only toward a patch that has been quiet too long, and he never ignores them.
 6. I'm caught only in the light of his lantern, and I win only by bringing the kite to the gate.
 7. I can always walk to the kite and back.
+
+## Other rules that a player would notice
+- A call fills the spots within 3 of its frog. Frogs within 3 of each other are neighbors, and the
+  one that has waited longest calls first. A frog takes a breath for a turn after each call.
+- A spot is marked `·` from its fourth quiet turn, which is longer than the chorus's usual pauses.
+- The warden favors silences that are near and fresh, and drops one as soon as a call fills it.
+- He stops listening for a spot once his lantern has been over it, or if its frog was singing until
+  his own boots hushed it. He listens again after the next call there. So his wake is a hiding place.
+- With nothing to hunt, he strolls a step a turn toward one of the calls that he's hearing.
+- He's shown only within 9 spots. Farther off, there's just the hole that he makes.
+- A pebble flies up to 12 spots, and its ripples disturb the frogs within 4 for 8 turns.
+- Picking a frog up or putting it down takes a turn, and disturbs any frog on your spot. You carry
+  one at a time, and it hops off as you take the kite.
+- A key that's refused, aiming and reading the rules take no turn.
+- Reaching the gate with the kite wins, even if the warden is beside it.
+- Reeds are only scenery, and frogs don't block the way.

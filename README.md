@@ -33,7 +33,7 @@ toward it at twice your pace. You're caught if a turn ends with him beside you.
 ## What's proved
 
 - The warden's next move and all that he remembers come from his last state and that turn's calls.
-  Your position plays no part.
+  Where you are matters only through the frogs.
 - He hunts exactly when a spot that he's listening for has been quiet too long, and walks straight
   toward such a spot. Otherwise he strolls toward a call that he heard, or stands still.
 - A disturbed frog is silent until the last of its species' undisturbed turns, and calls on that one.

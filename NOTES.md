@@ -25,8 +25,9 @@
   one that has waited longest calls first. A frog takes a breath for a turn after each call.
 - A spot is marked `·` from its fourth quiet turn, which is longer than the chorus's usual pauses.
 - The warden favors silences that are near and fresh, and drops one as soon as a call fills it.
-- He stops listening for a spot once his lantern has been over it, or if its frog was singing until
-  his own boots hushed it. He listens again after the next call there. So his wake is a hiding place.
+- He stops listening for a spot once his lantern has been over it, or if he steps within 3 of where
+  its last call came from before it has had 4 quiet turns. He blames his own boots for that, whoever
+  hushed the frog. He listens again after the next call there. So his wake is a hiding place.
 - With nothing to hunt, he strolls a step a turn toward one of the calls that he's hearing.
 - He's shown only within 9 spots. Farther off, there's just the hole that he makes.
 - A pebble flies up to 12 spots, and its ripples disturb the frogs within 4 for 8 turns.

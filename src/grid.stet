@@ -44,6 +44,15 @@ pub fn Spot.is_within(self, radius: u8, other: Spot) -> Bool {
   @squared_distance(other) <= Int(radius) * (Int(radius) + 1)
 }
 
+// Most claims measure with `is_within`, so this says what it means: closer than the radius and a
+// half, in a straight line. The lengths are doubled, to keep them whole.
+pub proof fn disks_are_round(middle: Spot, radius: u8, spot: Spot) {
+  spec across = 2 * (spot.x - middle.x)
+  spec down = 2 * (spot.y - middle.y)
+  spec reach = 2 * radius + 1
+  claim middle.is_within(radius, spot) == (across * across + down * down < reach * reach)
+}
+
 // One step along whichever axis has further to go.
 pub fn Spot.toward(self, goal: Spot) -> Spot {
   claim result.steps_to(goal) == max(@steps_to(goal) - 1, 0)

@@ -70,23 +70,62 @@ pub fn Warden.footsteps(self) -> List<Spot> {
   steps
 }
 
+// These spell out the rules in NOTES.md, numbers and all. They use none of this module's constants
+// or helpers for them, so that a slip in one of those can't change the claims along with the code.
 spec fn Warden.is_too_quiet(self, spot: Spot) -> Bool {
-  @quiet_turns(spot) is some(turns) and turns >= patience
+  @memories[spot.index()] is some(memory) and memory.quiet_turns >= 7
+}
+
+spec fn fills(call: Spot, spot: Spot) -> Bool { call.is_within(3, spot) }
+
+spec fn searches(steps: [Spot], spot: Spot) -> Bool {
+  any step in steps {
+    (step.x - spot.x).abs() <= 1 and (step.y - spot.y).abs() <= 1
+  }
+}
+
+spec fn blames_his_boots(steps: [Spot], memory: Memory) -> Bool {
+  memory.quiet_turns <= 3 and any step in steps { step.is_within(3, memory.caller) }
+}
+
+// A call fills the spots around it. Any other spot is a turn quieter, unless he explains it away.
+spec fn keeps_track(
+  before: Memory?,
+  after: Memory?,
+  spot: Spot,
+  calls: [Spot],
+  steps: [Spot],
+) -> Bool {
+  opaque
+  if calls.any(call => fills(call, spot)) {
+    after is some(fresh)
+      and fresh.quiet_turns == 0
+      and calls.has(fresh.caller)
+      and fills(fresh.caller, spot)
+  } else if before is some(memory)
+      and not searches(steps, spot)
+      and not blames_his_boots(steps, memory) {
+    after is some(older)
+      and older.quiet_turns == memory.quiet_turns + 1
+      and older.caller == memory.caller
+  } else {
+    after is none
+  }
 }
 
 // The warden after he has taken his footsteps, listened to these calls and chosen where to go next.
 pub fn Warden.after_turn(self, calls: [Spot]) -> Warden {
   claim result.at == (@footsteps().last() else @at)
-
-  // A call fills the spots around it. Any other spot is a turn quieter, unless he explains it away.
   claim every spot: Spot {
-    if calls.any(call => call.is_within(call_radius, spot)) {
-      result.quiet_turns(spot) == 0
-    } else if @memories[spot.index()] is some(memory)
-        and not @footsteps().any(step => explains_silence(step, spot, memory)) {
-      result.quiet_turns(spot) is some(turns) and turns == memory.quiet_turns + 1
-    } else {
-      result.quiet_turns(spot) is none
+    keeps_track(@memories[spot.index()], result.memories[spot.index()], spot, calls, @footsteps())
+  }
+
+  // Once a gap has lasted four turns, I can't be rid of it except by a call or by his lantern.
+  claim every spot: Spot {
+    if @quiet_turns(spot) is some(turns) and turns >= 4 {
+      (result.quiet_turns(spot) is some(later) and later > turns)
+        or calls.any(call => fills(call, spot))
+        or searches(@footsteps(), spot)
     }
   }
 
@@ -103,6 +142,12 @@ pub fn Warden.after_turn(self, calls: [Spot]) -> Warden {
   steps = @footsteps()
   next.at = steps.last() else @at
   for index in 0..grid.area {
+    invariant every spot: Spot {
+      if spot.index() < index {
+        keeps_track(@memories[spot.index()], next.memories[spot.index()], spot, calls, steps)
+      }
+    }
+
     next.memories[index] = remember(@memories[index], grid.spot_at(index), calls, steps)
   }
 
@@ -111,6 +156,8 @@ pub fn Warden.after_turn(self, calls: [Spot]) -> Warden {
 }
 
 fn remember(before: Memory?, spot: Spot, calls: [Spot], steps: [Spot]) -> Memory? {
+  claim keeps_track(before, result, spot, calls, steps)
+
   if calls.first_where(call => call.is_within(call_radius, spot)) is some(caller) {
     return Memory { caller, quiet_turns: 0 }
   }
@@ -120,8 +167,8 @@ fn remember(before: Memory?, spot: Spot, calls: [Spot], steps: [Spot]) -> Memory
   Memory { ..memory, quiet_turns: memory.quiet_turns + 1 }
 }
 
-// He stops wondering about a spot once he has searched it, or if its frog was singing until his own
-// boots came by. Otherwise he would chase his own silence all night.
+// He stops wondering about a spot once he has searched it, or if his own boots come by its frog
+// during what could be a usual pause. Otherwise he would chase his own silence all night.
 fn explains_silence(step: Spot, spot: Spot, memory: Memory) -> Bool {
   step.is_within(lantern_radius, spot)
     or (memory.quiet_turns <= usual_pause and step.is_within(frogs.footstep_radius, memory.caller))

@@ -74,3 +74,18 @@ test "he doesn't wonder at a frog that stops as he walks up to it" {
     expect not warden.is_hunting()
   }
 }
+
+test "his boots explain a usual pause, but not a silence that began before it" {
+  (quiet_turns, frog_x, after_his_step) = each(
+    (3, 24, none),
+    (4, 24, some(5)),
+    (5, 24, some(6)),
+    (3, 25, some(4)),  // This frog is too far from his step to have felt it.
+  )
+  frog = Spot { x: frog_x, y: post.y }
+  var warden = having_heard([frog])
+  warden.listen(quiet_turns, [])
+  warden.errand = :stroll(east_pool)
+  warden.listen(1, [])
+  expect warden.at == Spot { x: 21, y: 9 } and warden.quiet_turns(frog) == after_his_step
+}

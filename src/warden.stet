@@ -41,6 +41,8 @@ pub fn Warden.new(at: Spot, whim: u64) -> Warden {
 pub fn Warden.is_hunting(self) -> Bool { @errand is :hunt(_) }
 
 pub fn Warden.goal(self) -> Spot {
+  claim @errand == :stroll(result) or @errand == :hunt(result)
+
   match @errand {
     :stroll(spot) | :hunt(spot) => spot
   }
@@ -54,7 +56,11 @@ pub fn Warden.quiet_turns(self, spot: Spot) -> Size? { @memories[spot.index()]?.
 // Where his feet will fall in the coming turn. He has waders, so water doesn't stop him.
 pub fn Warden.footsteps(self) -> List<Spot> {
   // He walks straight for his goal, and no move of his is without its footstep.
-  claim result.size == min(@at.steps_to(@goal()), if @is_hunting() { 2 } else { 1 })
+  claim result.size == match @errand {
+    :hunt(goal) => min(@at.steps_to(goal), 2)
+    :stroll(goal) => min(@at.steps_to(goal), 1)
+  }
+
   claim every i, step in result {
     step.steps_to(@goal()) == @at.steps_to(@goal()) - (i + 1)
       and step.steps_to(if i == 0 { @at } else { result[i - 1] }) == 1
@@ -74,6 +80,10 @@ pub fn Warden.footsteps(self) -> List<Spot> {
 // or helpers for them, so that a slip in one of those can't change the claims along with the code.
 spec fn Warden.is_too_quiet(self, spot: Spot) -> Bool {
   @memories[spot.index()] is some(memory) and memory.quiet_turns >= 7
+}
+
+spec fn Warden.effort(self, spot: Spot) -> Int {
+  @at.steps_to(spot) + 2 * (@memories[spot.index()]?.quiet_turns else 0)
 }
 
 spec fn fills(call: Spot, spot: Spot) -> Bool { call.is_within(3, spot) }
@@ -131,11 +141,18 @@ pub fn Warden.after_turn(self, calls: [Spot]) -> Warden {
 
   claim if result.errand is :hunt(spot) { result.is_too_quiet(spot) }
   claim every spot: Spot {
-    if result.is_too_quiet(spot) { result.is_hunting() }
+    if result.is_too_quiet(spot) {
+      result.errand is :hunt(goal) and result.effort(goal) <= result.effort(spot)
+    }
   }
 
-  claim if result.errand is :stroll(spot) {
-    calls.has(spot) or @errand == :stroll(spot) or spot == result.at
+  // He finishes a stroll before he starts another, and stands still only if he hears nothing.
+  claim if result.errand is :stroll(goal) {
+    if @errand is :stroll(earlier) and earlier != result.at {
+      goal == earlier
+    } else {
+      calls.has(goal) or (calls.is_empty() and goal == result.at)
+    }
   }
 
   var next = self
@@ -189,13 +206,16 @@ fn Warden.choose_errand(edit self, calls: [Spot]) {
 fn Warden.most_suspicious(self) -> Spot? {
   claim if result is some(spot) { @is_too_quiet(spot) }
   claim every spot: Spot {
-    if @is_too_quiet(spot) { result is not none }
+    if @is_too_quiet(spot) { result is some(goal) and @effort(goal) <= @effort(spot) }
   }
 
   var best: Spot? = none, best_cost = 0
   for index in 0..grid.area {
+    invariant if best is some(goal) { @is_too_quiet(goal) and best_cost == @effort(goal) }
     invariant every spot: Spot {
-      if spot.index() < index and @is_too_quiet(spot) { best is not none }
+      if spot.index() < index and @is_too_quiet(spot) {
+        best is not none and best_cost <= @effort(spot)
+      }
     }
 
     if @memories[index] is some(memory) and memory.quiet_turns >= patience {

@@ -75,6 +75,26 @@ spec fn has_footstep_near(spot: Spot, action: Action, player: Spot, warden: Ward
     or any step in warden.footsteps() { step.is_within(frogs.footstep_radius, spot) }
 }
 
+// Whether a pebble disturbs this spot in a turn, going by the ripples from before that turn.
+spec fn has_splash_near(spot: Spot, action: Action, ripples: [Ripple]) -> Bool {
+  (action is :throw(target) and target.is_within(4, spot))
+    or any ripple in ripples { ripple.age < 8 and ripple.at.is_within(4, spot) }
+}
+
+// Each pebble's ripples last for eight turns, whatever else is thrown meanwhile.
+spec fn ripples_spread(before: [Ripple], after: [Ripple], action: Action) -> Bool {
+  carries_on = every ripple in before {
+    if ripple.age < 8 { after.has(Ripple { at: ripple.at, age: ripple.age + 1 }) }
+  }
+
+  has_a_cause = every ripple in after {
+    (action == :throw(ripple.at) and ripple.age == 1)
+      or (1 <= ripple.age <= 8 and before.has(Ripple { at: ripple.at, age: ripple.age - 1 }))
+  }
+
+  carries_on and has_a_cause and if action is :throw(at) { after.has(Ripple { at, age: 1 }) }
+}
+
 pub fn Game.play(edit self, action: Action) {
   claim if fails { self == old self }
   claim if action == :wait { succeeds == ((old self).status() == :playing) }
@@ -91,10 +111,15 @@ pub fn Game.play(edit self, action: Action) {
           (old @chorus).frogs[i],
           frog,
           (not frog.is_carried and has_footstep_near(frog.at, action, @player, old @warden))
-            or @ripples.any(ripple => ripple.at.is_within(frogs.splash_radius, frog.at))
+            or has_splash_near(frog.at, action, old @ripples)
             or (action is :pick_up | :put_down and frog.at == @player),
         )
     }
+  }
+
+  claim if succeeds { ripples_spread(old @ripples, @ripples, action) }
+  claim if succeeds {
+    @pebbles == old @pebbles - if action is :throw(_) { 1 } else { 0 }
   }
 
   // The player moves only by a step onto dry land, and gets the kite only by reaching it.

@@ -122,6 +122,23 @@ test "a pebble disturbs a frog for eight turns, and then its own count begins" {
   expect game.chorus.calls() == [at(2, 15)] and game.ripples.is_empty()
 }
 
+test "a second pebble neither cuts short nor prolongs the first one's ripples" {
+  (first, second) = (at(2, 1), at(2, 17))
+  delay = each(1, 4, 7)
+  var game = field([Frog { species: :peeper, at: first }, Frog { species: :peeper, at: second }])
+  var first_calls = Map<Spot, Int>()
+  for turn in 0..20 {
+    game.play(
+      if turn == 0 { :throw(first) } else if turn == delay { :throw(second) } else { :wait }
+    )
+    for call in game.chorus.calls() {
+      if turn >= delay and not first_calls.has(call) { first_calls[call] = turn }
+    }
+  }
+
+  expect first_calls[first] == 7 + 2 and first_calls[second] == delay + 7 + 2
+}
+
 test "a pebble's false silence draws the warden" {
   pool = at(12, 9)
   var game = field([Frog { species: :bullfrog, at: pool }])

@@ -29,6 +29,8 @@ const colony_species: [Species; 10] = [
 data Colony { middle: Spot, species: Species }
 
 pub fn settle(land: Marsh, edit rng: Rng) -> List<Frog> {
+  claim every frog in result { not frog.is_carried }
+
   var homes = copy grid.spots, colonies = List<Colony>(), settled = List<Frog>()
   for species in colony_species {
     colonies.push(Colony { middle: grid.spot_at(rng.below(grid.area)), species })

@@ -59,6 +59,8 @@ pub fn Chorus.new(take frogs: List<Frog>) -> Chorus { Chorus { frogs } }
 
 // Where this turn's calls come from.
 pub fn Chorus.calls(self) -> List<Spot> {
+  // The warden sees their order too, so that mustn't tell him anything, such as which is carried.
+  claim result == @frogs.filter(frog => frog.pause == 0).map(frog => frog.at)
   claim every frog in @frogs {
     if frog.pause == 0 { result.has(frog.at) }
   }
@@ -72,8 +74,19 @@ pub fn Chorus.calls(self) -> List<Spot> {
 
 pub fn Chorus.carried(self) -> read Frog? { @frogs.first_where(frog => frog.is_carried) }
 
+pub spec fn is_nearest_beside(frogs: [Frog], index: Int, spot: Spot) -> Bool {
+  0 <= index < frogs.size and spot.is_within(1, frogs[index].at) and every other in frogs {
+    spot.squared_distance(frogs[index].at) <= spot.squared_distance(other.at)
+  }
+}
+
 // The position in `frogs` of the nearest frog that's beside this spot, or on it.
 pub fn Chorus.find_beside(self, spot: Spot) -> Size? {
+  claim match result {
+    some(index) => is_nearest_beside(@frogs, index, spot)
+    none => every frog in @frogs { not spot.is_within(1, frog.at) }
+  }
+
   nearest = try @frogs.find_min_by(frog => spot.squared_distance(frog.at))
   if spot.is_within(1, @frogs[nearest].at) { nearest } else { none }
 }

@@ -1,7 +1,7 @@
 // One night in the marsh, a turn at a time.
 import random
 import ./colonies
-import ./frogs { Chorus, Noise }
+import ./frogs { Chorus, Frog, Noise }
 import ./grid { Direction, Spot }
 import ./marsh as land { Marsh }
 import ./warden as keeper { Warden }
@@ -44,6 +44,16 @@ pub type Game {
   pub readonly ripples: List<Ripple> = [],
   pub readonly turns: Int = 0,
 }
+  // A frog that's carried is with the player, whose hands hold one frog or the kite.
+  claim every frog in @chorus.frogs {
+    if frog.is_carried { frog.at == @player and not @has_kite }
+  }
+
+  claim every i, one in @chorus.frogs {
+    every j, other in @chorus.frogs {
+      if one.is_carried and other.is_carried { i == j }
+    }
+  }
 
 pub fn Game.new(seed: u32) -> Game {
   var rng = random.new(seed)
@@ -53,6 +63,8 @@ pub fn Game.new(seed: u32) -> Game {
 }
 
 fn Game.at_dusk(marsh: Marsh, take chorus: Chorus, warden: Warden) -> Game {
+  proved require every frog in chorus.frogs { not frog.is_carried }
+
   var game = Game { marsh, chorus, warden, player: marsh.gate }
   for _ in 0..dusk_turns { game.stir([]) }
   game
@@ -95,6 +107,28 @@ spec fn ripples_spread(before: [Ripple], after: [Ripple], action: Action) -> Boo
   carries_on and has_a_cause and if action is :throw(at) { after.has(Ripple { at, age: 1 }) }
 }
 
+// A frog that isn't carried stays put, and only picking up, putting down or the kite changes which
+// one is.
+spec fn frogs_stay_put(
+  before: [Frog],
+  after: [Frog],
+  action: Action,
+  player: Spot,
+  has_kite: Bool,
+) -> Bool {
+  after.size == before.size
+    and every i, frog in after { frog.is_carried or frog.at == before[i].at }
+    and match action {
+      :pick_up => any i, frog in after {
+        frog.is_carried and frogs.is_nearest_beside(before, i, player)
+      }
+      :put_down => every frog in after { not frog.is_carried }
+      :walk(_) | :wait | :throw(_) => every i, frog in after {
+        frog.is_carried == (before[i].is_carried and not has_kite)
+      }
+    }
+}
+
 pub fn Game.play(edit self, action: Action) {
   claim if fails { self == old self }
   claim if action == :wait { succeeds == ((old self).status() == :playing) }
@@ -117,6 +151,10 @@ pub fn Game.play(edit self, action: Action) {
     }
   }
 
+  claim if succeeds {
+    frogs_stay_put((old @chorus).frogs, @chorus.frogs, action, @player, @has_kite)
+  }
+
   claim if succeeds { ripples_spread(old @ripples, @ripples, action) }
   claim if succeeds {
     @pebbles == old @pebbles - if action is :throw(_) { 1 } else { 0 }
@@ -130,6 +168,23 @@ pub fn Game.play(edit self, action: Action) {
 
   if @status() != :playing { fail Refusal.night_is_over }
 
+  @act(action)
+  @stir(noises_of(action, @player))
+  @turns += 1
+}
+
+// The player's part of a turn, before anything has heard it.
+fn Game.act(edit self, action: Action) {
+  claim if succeeds {
+    frogs_stay_put((old @chorus).frogs, @chorus.frogs, action, @player, @has_kite)
+  }
+
+  claim @chorus.frogs.size == (old @chorus).frogs.size
+  claim every i, before in (old @chorus).frogs {
+    frog = @chorus.frogs[i]
+    frog.species == before.species and frog.hush == before.hush and frog.pause == before.pause
+  }
+
   match action {
     :walk(direction) => @walk(direction)
     :wait => {}
@@ -137,10 +192,6 @@ pub fn Game.play(edit self, action: Action) {
     :pick_up => @pick_up()
     :put_down => @put_down()
   }
-
-  @chorus.carry_to(@player)
-  @stir(noises_of(action, @player))
-  @turns += 1
 }
 
 // The noise that the player makes where they are. A pebble's comes from its ripples.
@@ -154,6 +205,18 @@ fn noises_of(action: Action, player: Spot) -> List<Noise> {
 
 // The rest of a turn: ripples spread, the warden walks, the frogs answer, and he listens.
 fn Game.stir(edit self, noises: [Noise]) {
+  claim @chorus.frogs.size == (old @chorus).frogs.size
+  claim every i, before in (old @chorus).frogs {
+    frogs.is_same_frog(before, @chorus.frogs[i])
+      and frogs.keeps_count(
+        before,
+        @chorus.frogs[i],
+        noises.any(noise => before.feels(noise))
+          or (not before.is_carried and has_footstep_near(before.at, :wait, @player, old @warden))
+          or has_splash_near(before.at, :wait, old @ripples),
+      )
+  }
+
   @ripples.retain(ripple => ripple.age < ripple_turns)
   for edit ripple in @ripples { ripple.age += 1 }
 
@@ -174,6 +237,8 @@ fn Game.walk(edit self, direction: Direction) {
     // The kite takes both hands, so a singer hops off where the player last stood.
     @chorus.set_down()
   }
+
+  @chorus.carry_to(next)
 }
 
 pub fn Game.throw_refusal(self, target: Spot) -> Refusal? {
@@ -195,6 +260,7 @@ fn Game.pick_up(edit self) {
 
   index = @chorus.find_beside(@player) else fail Refusal.no_frog_near
   @chorus.lift(index)
+  @chorus.carry_to(@player)
 }
 
 fn Game.put_down(edit self) {

@@ -1,5 +1,3 @@
-import ./frogs { Frog }
-
 fn at(x: grid.Column, y: grid.Row) -> Spot { Spot { x, y } }
 
 // A bare field. The kite is three steps east of the gate, and there's a puddle north of the gate.

@@ -127,6 +127,25 @@ spec fn are_neighbors(one: Frog, other: Frog) -> Bool {
   one.at.is_within(neighbor_radius, other.at)
 }
 
+// The rule for sharing out one turn's calls.
+pub spec fn take_turns(before: [Frog], after: [Frog]) -> Bool {
+  after.size == before.size and every i, frog in after {
+    // Neighbors call together only if both were due back on this turn.
+    never_overlaps = every j, other in after {
+      if i != j and frog.pause == 0 and other.pause == 0 and are_neighbors(frog, other) {
+        before[i].hush == 1
+      }
+    }
+
+    // A frog that isn't hushed or taking a breath is silent only because a neighbor is calling.
+    wastes_no_pause = if frog.hush == 0 and before[i].pause > 0 {
+      any other in after { other.pause == 0 and are_neighbors(other, frog) }
+    }
+
+    never_overlaps and wastes_no_pause
+  }
+}
+
 pub fn Chorus.advance(edit self, noises: [Noise]) {
   claim @frogs.size == (old @frogs).size
   claim every i, before in old @frogs {
@@ -134,21 +153,7 @@ pub fn Chorus.advance(edit self, noises: [Noise]) {
       and keeps_count(before, @frogs[i], noises.any(noise => before.feels(noise)))
   }
 
-  // Neighbors call together only if both were due back on this turn.
-  claim every i, one in @frogs {
-    every j, other in @frogs {
-      if i != j and one.pause == 0 and other.pause == 0 and are_neighbors(one, other) {
-        (old @frogs)[i].hush == 1
-      }
-    }
-  }
-
-  // A frog that isn't hushed or taking a breath is silent only because a neighbor is calling.
-  claim every i, frog in @frogs {
-    if frog.hush == 0 and (old @frogs)[i].pause > 0 {
-      any other in @frogs { other.pause == 0 and are_neighbors(other, frog) }
-    }
-  }
+  claim take_turns(old @frogs, @frogs)
 
   @frogs = @frogs.map(frog => frog.after_turn(noises.any(noise => frog.feels(noise))))
   fill_pauses(edit @frogs)

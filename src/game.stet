@@ -81,6 +81,20 @@ pub fn Game.status(self) -> Status {
   if @warden.lights(@player) { :caught } else { :playing }
 }
 
+// What the player may do. Nothing else is accepted, and none of this is refused.
+spec fn Game.allows(self, action: Action) -> Bool {
+  is_carrying = any frog in @chorus.frogs { frog.is_carried }
+  @status() == :playing and match action {
+    :walk(direction) => @player.next(direction) is some(next) and @marsh.is_dry(next)
+    :wait => true
+    :throw(target) => @pebbles > 0 and @player.is_within(12, target)
+    :pick_up => not @has_kite
+      and not is_carrying
+      and any frog in @chorus.frogs { @player.is_within(1, frog.at) }
+    :put_down => is_carrying
+  }
+}
+
 // Whether a foot, the player's or the warden's, falls near this spot in a turn.
 spec fn has_footstep_near(spot: Spot, action: Action, player: Spot, warden: Warden) -> Bool {
   (action is :walk(_) and player.is_within(frogs.footstep_radius, spot))
@@ -131,7 +145,8 @@ spec fn frogs_stay_put(
 
 pub fn Game.play(edit self, action: Action) {
   claim if fails { self == old self }
-  claim if action == :wait { succeeds == ((old self).status() == :playing) }
+  claim succeeds == (old self).allows(action)
+  claim if succeeds { @turns == old @turns + 1 }
 
   // The warden's next state comes from his last one and this turn's calls, and from nothing else.
   claim if succeeds { @warden == (old @warden).after_turn(@chorus.calls()) }
@@ -155,6 +170,7 @@ pub fn Game.play(edit self, action: Action) {
     frogs_stay_put((old @chorus).frogs, @chorus.frogs, action, @player, @has_kite)
   }
 
+  claim if succeeds { frogs.take_turns((old @chorus).frogs, @chorus.frogs) }
   claim if succeeds { ripples_spread(old @ripples, @ripples, action) }
   claim if succeeds {
     @pebbles == old @pebbles - if action is :throw(_) { 1 } else { 0 }
@@ -164,6 +180,7 @@ pub fn Game.play(edit self, action: Action) {
   claim @marsh == old @marsh
   claim @player == old @player
     or (action is :walk(_) and @player.steps_to(old @player) == 1 and @marsh.is_dry(@player))
+  claim if succeeds and action is :walk(direction) { @player == (old @player).next(direction) }
   claim @has_kite == (old @has_kite or (@player != old @player and @player == @marsh.kite))
 
   if @status() != :playing { fail Refusal.night_is_over }
@@ -205,6 +222,7 @@ fn noises_of(action: Action, player: Spot) -> List<Noise> {
 
 // The rest of a turn: ripples spread, the warden walks, the frogs answer, and he listens.
 fn Game.stir(edit self, noises: [Noise]) {
+  claim frogs.take_turns((old @chorus).frogs, @chorus.frogs)
   claim @chorus.frogs.size == (old @chorus).frogs.size
   claim every i, before in (old @chorus).frogs {
     frogs.is_same_frog(before, @chorus.frogs[i])

@@ -29,6 +29,13 @@ pub fn Spot.index(self) -> Size { @y * width + @x }
 
 // Returns none at the edge of the marsh.
 pub fn Spot.next(self, direction: Direction) -> Spot? {
+  claim match direction {
+    :north => if result is some(to) { to.x == @x and to.y == @y - 1 } else { @y == 0 }
+    :south => if result is some(to) { to.x == @x and to.y == @y + 1 } else { @y == height - 1 }
+    :west => if result is some(to) { to.x == @x - 1 and to.y == @y } else { @x == 0 }
+    :east => if result is some(to) { to.x == @x + 1 and to.y == @y } else { @x == width - 1 }
+  }
+
   Spot { x: try Column.of(@x + direction.dx), y: try Row.of(@y + direction.dy) }
 }
 

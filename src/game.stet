@@ -44,6 +44,8 @@ pub type Game {
   pub readonly ripples: List<Ripple> = [],
   pub readonly turns: Int = 0,
 }
+  claim @marsh.is_joined_up() and @marsh.is_dry(@player)
+
   // A frog that's carried is with the player, whose hands hold one frog or the kite.
   claim every frog in @chorus.frogs {
     if frog.is_carried { frog.at == @player and not @has_kite }
@@ -55,7 +57,24 @@ pub type Game {
     }
   }
 
+// Wherever the player has got to, in any marsh, there's a dry way to the kite and home again.
+pub proof fn is_never_cut_off(game: Game) {
+  spec marsh = game.marsh
+  claim marsh.can_walk(game.player, marsh.kite) and marsh.can_walk(marsh.kite, marsh.gate)
+  claim marsh.can_walk(game.player, marsh.gate)
+
+  land.walk_anywhere(marsh, game.player, marsh.kite)
+  land.walk_anywhere(marsh, marsh.kite, marsh.gate)
+  land.walk_anywhere(marsh, game.player, marsh.gate)
+}
+
+spec fn Game.is_at_start(self) -> Bool {
+  @player == @marsh.gate and not @has_kite and @pebbles == 3 and @ripples.is_empty() and @turns == 0
+}
+
 pub fn Game.new(seed: u32) -> Game {
+  claim result.is_at_start()
+
   var rng = random.new(seed)
   marsh = land.generate(edit rng)
   chorus = Chorus.new(colonies.settle(marsh, edit rng))
@@ -63,10 +82,17 @@ pub fn Game.new(seed: u32) -> Game {
 }
 
 fn Game.at_dusk(marsh: Marsh, take chorus: Chorus, warden: Warden) -> Game {
+  proved require marsh.is_joined_up()
   proved require every frog in chorus.frogs { not frog.is_carried }
+  claim result.is_at_start()
 
   var game = Game { marsh, chorus, warden, player: marsh.gate }
-  for _ in 0..dusk_turns { game.stir([]) }
+  for _ in 0..dusk_turns {
+    invariant game.is_at_start()
+
+    game.stir([])
+  }
+
   game
 }
 
@@ -92,6 +118,14 @@ spec fn Game.allows(self, action: Action) -> Bool {
       and not is_carrying
       and any frog in @chorus.frogs { @player.is_within(1, frog.at) }
     :put_down => is_carrying
+  }
+}
+
+// So the player can follow any dry way, for as long as the night lasts.
+pub proof fn can_take_any_dry_step(game: Game, to: Spot) {
+  require game.status() == :playing, game.player.steps_to(to) == 1, game.marsh.is_dry(to)
+  claim any direction in [Direction.north, :south, :west, :east] {
+    game.allows(:walk(direction)) and game.player.next(direction) == to
   }
 }
 

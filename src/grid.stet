@@ -19,6 +19,11 @@ pub table Direction | dx: Int | dy: Int {
 // Every spot, in the order of `Spot.index`.
 pub const spots: List<Spot> = List.filled_by(area, index => spot_at(index))
 
+pub proof fn lists_every_spot() {
+  claim spots.size == area, every index, spot in spots { spot.index() == index }
+  claim every spot: Spot { spots[spot.index()] == spot }
+}
+
 pub fn spot_at(index: Int) -> Spot {
   require 0 <= index < area
 

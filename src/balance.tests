@@ -7,7 +7,7 @@ import ./warden
 const marsh_count = 100
 const max_turns = 400
 
-data Tricks { waits: Bool = false, carries: Bool = false }
+pub data Tricks { waits: Bool = false, carries: Bool = false }
 data Record { wins: Int = 0, turns: Int = 0, hunted_turns: Int = 0 }
 
 fn has_peeper_near(night: Game, spot: Spot) -> Bool {
@@ -65,23 +65,33 @@ fn can_pick_up_peeper(night: Game) -> Bool {
   night.chorus.frogs[index].species == :peeper and night.chorus.carried() is none
 }
 
-fn choose(night: Game, route: Map<Spot, Int>, tricks: Tricks) -> Action {
+// The screen's tests use a bot too, to reach the later parts of a night.
+pub type Bot { tricks: Tricks, way_out: Map<Spot, Int>, way_home: Map<Spot, Int> }
+
+pub fn Bot.new(night: Game, tricks: Tricks = Tricks { waits: true, carries: true }) -> Bot {
+  Bot {
+    tricks,
+    way_out: route_to(night, night.marsh.kite, tricks),
+    way_home: route_to(night, night.marsh.gate, tricks),
+  }
+}
+
+pub fn Bot.choose(self, night: Game) -> Action {
   if not night.warden.at.is_within(5, night.player) {
-    if tricks.carries and not night.has_kite and can_pick_up_peeper(night) { return :pick_up }
-    if tricks.waits and should_wait(night) { return :wait }
+    if @tricks.carries and not night.has_kite and can_pick_up_peeper(night) { return :pick_up }
+    if @tricks.waits and should_wait(night) { return :wait }
   }
 
-  best_step(night, route)
+  best_step(night, if night.has_kite { @way_home } else { @way_out })
 }
 
 fn play_marshes(tricks: Tricks) -> Record {
   var record = Record {}
   for seed in 0..marsh_count {
     var night = Game.new(u32(seed))
-    way_out = route_to(night, night.marsh.kite, tricks)
-    way_home = route_to(night, night.marsh.gate, tricks)
+    bot = Bot.new(night, tricks)
     while night.status() == :playing and night.turns < max_turns {
-      night.play(choose(night, if night.has_kite { way_home } else { way_out }, tricks))
+      night.play(bot.choose(night))
       if night.warden.is_hunting() { record.hunted_turns += 1 }
     }
 

@@ -1,4 +1,6 @@
 // A Session runs the view with no terminal.
+import ./balance { Bot }
+import ./game { Action }
 
 const right = "\x1b[C"
 
@@ -28,6 +30,34 @@ test "arrows, wasd and hjkl all walk" {
   var app = in_marsh(1)
   screen = type_keys(edit app, each(right, "d", "l"))
   expect app.game.player.x == 1 and screen.contains("╫╫@") and screen.contains("turn 1")
+}
+
+// The column and row where this first shows.
+fn find_on(screen: Str, mark: Str) -> (Int, Int)? {
+  for row, line in screen.lines() {
+    if line.cut_text(mark) is (before, some(_)) { return (before.char_count(), row) }
+  }
+
+  none
+}
+
+test "each direction key moves me, or my aim, the way that it points on the screen" {
+  (keys, across, down) = each(
+    (["\x1b[A", "w", "k"], 0, -1),
+    (["\x1b[B", "s", "j"], 0, 1),
+    (["\x1b[D", "a", "h"], -2, 0),
+    (["\x1b[C", "d", "l"], 2, 0),
+  )
+  (start, mark) = each(("d", "@"), ("dt", "><"))
+  (column, row) = find_on(screen_after(start), mark) else panic("it's on the screen")
+  expect find_on(screen_after("{start}{each(keys)}"), mark) == (column + across, row + down)
+}
+
+test "space and . each wait one turn" {
+  var app = in_marsh(1), waited = Game.new(1)
+  _ = type_keys(edit app, each(" ", "."))
+  waited.play(:wait)
+  expect app.game == waited
 }
 
 test "a refused step says why, until the next key" {
@@ -111,6 +141,44 @@ test "after I'm caught, I can try again or go on to the next marsh" {
   (key, seed) = each(("r", u32(1)), ("n", u32(2)))
   expect type_keys(edit app, key).contains("marsh {seed} ")
   expect app.game == Game.new(seed)
+}
+
+table key_for(action: Action) -> Str {
+  :walk(:north)         => "w"
+  :walk(:south)         => "s"
+  :walk(:west)          => "a"
+  :walk(:east)          => "d"
+  :pick_up or :put_down => "f"
+  else                  => " "
+}
+
+test "all through a night, the keys play the game and the messages say how it stands" {
+  (seed, ending) = each((u32(1), game.Status.escaped), (u32(3), game.Status.caught))
+  var app = in_marsh(seed), night = Game.new(seed)
+  bot = Bot.new(night)
+  while night.status() == :playing {
+    action = bot.choose(night)
+    night.play(action)
+    screen = type_keys(edit app, key_for(action))
+    expect app.game == night and screen.contains("pebbles 3    turn {night.turns}")
+    expect screen.contains("You slip out") == (night.status() == :escaped)
+    expect screen.contains("Caught after") == (night.status() == :caught)
+    expect screen.contains("r try this marsh again") == (night.status() != :playing)
+
+    is_at_kite = night.player == night.marsh.kite
+    expect screen.contains("The kite!") == is_at_kite
+    expect screen.contains("Too quiet!")
+      == (night.status() == :playing and night.warden.is_hunting() and not is_at_kite)
+
+    expect not (night.has_kite and screen.contains("Fetch your kite"))
+    expect type_keys(edit app, "", (30, 9)).contains("@")
+  }
+
+  expect night.status() == ending
+}
+
+test "a small terminal follows my aim" {
+  expect screen_after("t" + "d".repeat(12), (20, 9)).contains("><")
 }
 
 test "any keys work on a screen of any size" (seed: u32, choices: List<u8>, size: (u8, u8)) {

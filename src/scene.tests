@@ -1,0 +1,129 @@
+// Compares what's drawn with a plain model, which takes its numbers from NOTES.md and README.md.
+import ./balance { Bot }
+
+// The color behind a spot, which is all that shows light and silence on water or under a figure.
+type Glow = lamplight | red | amber | dark | song | splash
+
+// A spot as a player would read it. All water reads as "≈≈", and reeds read as mud.
+data Look { text: Text, glow: Glow }
+
+fn squared_distance(one: Spot, other: Spot) -> Int {
+  (one.x - other.x).pow(2) + (one.y - other.y).pow(2)
+}
+
+// To the nearest whole spot.
+fn distance(one: Spot, other: Spot) -> Int { ((4 * squared_distance(one, other)).isqrt() + 1) / 2 }
+
+fn shows_warden(game: Game) -> Bool { distance(game.player, game.warden.at) <= 9 }
+
+fn expected_glow(game: Game, spot: Spot) -> Glow {
+  if shows_warden(game) and distance(game.warden.at, spot) <= 1 { return :lamplight }
+
+  turns = game.warden.quiet_turns(spot) else return :dark
+  if turns >= 7 { :red } else if turns >= 4 { :amber } else { :song }
+}
+
+fn expected_mark(frog: Frog) -> Text {
+  if frog.pause == 0 { "♪" } else if frog.hush == 0 { " " } else { "{frog.hush}" }
+}
+
+fn expected_text(game: Game, spot: Spot) -> Text {
+  if spot == game.player {
+    for frog in game.chorus.frogs {
+      if frog.is_carried { return "@{expected_mark(frog)}" }
+    }
+
+    return if game.has_kite { "@◆" } else { "@ " }
+  }
+
+  if spot == game.warden.at and shows_warden(game) {
+    return if game.warden.errand is :hunt(_) { "W!" } else { "W " }
+  }
+
+  if spot == game.marsh.kite and not game.has_kite { return "◆~" }
+  if spot == game.marsh.gate { return "╫╫" }
+  for frog in game.chorus.frogs {
+    if frog.at == spot {
+      return ["p", "g", "B"][Int(frog.species)] + expected_mark(frog)
+    }
+  }
+
+  has_ring = game.ripples.any(ripple => distance(ripple.at, spot) == (ripple.age - 1) % 5)
+  if game.marsh.terrain_at(spot) == :water {
+    return if has_ring { "°≈" } else { "≈≈" }
+  }
+
+  if has_ring { return "° " }
+
+  match expected_glow(game, spot) {
+    :lamplight => "::"
+    :red => "× "
+    :amber => "· "
+    else => "  "
+  }
+}
+
+table read_glow(background: Color) -> Glow {
+  :rgb(112, 86, 24) => :lamplight
+  :rgb(62, 12, 16)  => :red
+  :rgb(30, 20, 8)   => :amber
+  :rgb(5, 7, 12)    => :dark
+  :rgb(34, 56, 104) => :splash
+  else              => :song
+}
+
+// Draws the marsh, and reads back each of `grid.spots`.
+fn read_marsh(game: Game, aim: Spot? = none) -> List<Look> {
+  var frame = Frame.new((2 * grid.width, grid.height)), cells = List<(Char, Color)>()
+  draw(edit frame, game, aim)
+  for row in frame.runs() {
+    for run in row {
+      for char in run.text.chars { cells.push((char, run.style.background)) }
+    }
+  }
+
+  List.filled_by(grid.area, index => {
+    (left, right) = (cells[2 * index], cells[2 * index + 1])
+    text: Text = match "{left.0}{right.0}" {
+      "~≈" | "≈~" => "≈≈"
+      "\"," | " \"" => "  "
+      other => other
+    }
+
+    Look { text, glow: read_glow(left.1) }
+  })
+}
+
+test "every spot shows what's there, on every turn of some whole nights" {
+  set_time_limit(120s)
+  var texts = Set<Text>(), squared_distances = Set<Int>()
+  for seed in 0..6 {
+    var game = Game.new(u32(seed))
+    bot = Bot.new(game)
+    while game.status() == :playing and game.turns < 200 {
+      game.play(if game.turns is 30 | 33 { :throw(game.player) } else { bot.choose(game) })
+      squared_distances.add(squared_distance(game.player, game.warden.at))
+      for index, look in read_marsh(game) {
+        spot = grid.spots[index]
+        expect look == Look { text: expected_text(game, spot), glow: expected_glow(game, spot) }
+        texts.add(look.text)
+      }
+    }
+  }
+
+  // The nights have to be varied enough to show each of these, and both sides of the mist's edge.
+  for text in ["@♪", "@◆", "W ", "W!", "::", "× ", "· ", "° ", "°≈", "p1", "g5", "B9", "◆~"] {
+    expect texts.has(text)
+  }
+
+  expect squared_distances.has(9 * 9 + 3 * 3) and squared_distances.has(9 * 9 + 4 * 4)
+}
+
+test "my aim shows just the spots that the splash would reach" (aim: Spot) {
+  game = Game.new(1)
+  for index, look in read_marsh(game, aim) {
+    spot = grid.spots[index]
+    expect look.text == if spot == aim { "><" } else { expected_text(game, spot) }
+    expect look.glow == if distance(aim, spot) <= 4 { :splash } else { expected_glow(game, spot) }
+  }
+}

@@ -29,7 +29,10 @@ const colony_species: [Species; 10] = [
 data Colony { middle: Spot, species: Species }
 
 pub fn settle(land: Marsh, edit rng: Rng) -> List<Frog> {
-  claim every frog in result { not frog.is_carried }
+  // The gate or the kite would hide a frog that sat there.
+  claim every frog in result {
+    not frog.is_carried and frog.at != land.gate and frog.at != land.kite
+  }
 
   var homes = copy grid.spots, colonies = List<Colony>(), settled = List<Frog>()
   for species in colony_species {

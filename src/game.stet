@@ -75,6 +75,11 @@ spec fn Game.is_at_start(self) -> Bool {
 pub fn Game.new(seed: u32) -> Game {
   claim result.is_at_start()
 
+  // He sets out from the same post in every marsh, wherever the player will come in.
+  claim before Game.at_dusk(_, _, warden) {
+    warden.at == warden_post and warden.errand == :stroll(warden_post)
+  }
+
   var rng = random.new(seed)
   marsh = land.generate(edit rng)
   chorus = Chorus.new(colonies.settle(marsh, edit rng))

@@ -109,6 +109,14 @@ test "wherever I stand, he goes the same way" (seed: u32, hiding_place: Spot) {
   }
 }
 
+test "before I arrive, he goes the same way wherever the gate is" (seed: u32, gate: Spot) {
+  game = Game.new(seed)
+  open_ground = Marsh { ..field().marsh, terrain: [land.Terrain.mud; grid.area] }
+  one = Game.at_dusk(open_ground, game.chorus, game.warden)
+  other = Game.at_dusk(Marsh { ..open_ground, gate }, game.chorus, game.warden)
+  expect one.warden == other.warden and one.warden != game.warden
+}
+
 test "a pebble disturbs a frog for eight turns, and then its own count begins" {
   var game = field([Frog { species: :peeper, at: at(2, 15) }])
   game.play(:throw(at(5, 15)))

@@ -50,3 +50,11 @@ test "a marsh's number has to be in range" {
   Env.arguments = ["--marsh", each("-1", "4294967296", "fen")]
   expect main() == 2 and Terminal.mode is :normal
 }
+
+test "without --marsh, the marsh is a random one" {
+  run_as_written()
+  Random.below.answer_next(54_321)
+  Stdin.after(1s, "\r")
+  Stdin.after(2s, "q")
+  expect main() == 0 and Stdout.out.contains("54321")
+}

@@ -111,6 +111,21 @@ test "the aim stops at the end of my reach, and Esc keeps the pebble" {
   expect app.aim is none and app.game == in_marsh(1).game
 }
 
+test "the aim stops at the fence, and Enter doesn't start one" {
+  expect screen_after("ta").contains("The fence is in the way.")
+  expect screen_after("\r") == screen_after("")
+}
+
+test "the heading counts my pebbles" {
+  throws = each(0..=3)
+  expect screen_after("tt".repeat(throws)).contains("pebbles {3 - throws} ")
+}
+
+test "the legend and the rules give the counts that I plan by" {
+  expect screen_after("").contains("p peeper 2   g green frog 5   B bullfrog 9")
+  expect screen_after("?").contains("has had no call for 7 turns ×")
+}
+
 test "there's no aiming without a pebble" {
   expect screen_after("ttttttt").contains("You're out of pebbles.")
 }
@@ -120,15 +135,16 @@ test "f picks up a frog, which counts down and sings beside me, and puts it down
   expect type_keys(edit app, "f").contains("no frog within reach")
   expect type_keys(edit app, "df").contains("@2")
   expect type_keys(edit app, "  ").contains("@♪")
+  expect type_keys(edit app, "").contains("f drop frog")
 
-  _ = type_keys(edit app, "f")
+  expect type_keys(edit app, "f").contains("f lift frog")
   expect app.game.chorus.carried() is none
 }
 
 test "the rules come first, and reading them takes no turns" {
   var app = App.new(1)
   expect type_keys(edit app, "ddtf").contains("bullfrog    9 turns")
-  expect type_keys(edit app, each("\r", " ")).contains("turn 0")
+  expect type_keys(edit app, each("\r", " ", "\x1b", "?")).contains("turn 0")
   expect type_keys(edit app, "?").contains("Press Enter")
   expect app.game == Game.new(1)
 }

@@ -89,3 +89,14 @@ test "his boots explain a usual pause, but not a silence that began before it" {
   warden.listen(1, [])
   expect warden.at == Spot { x: 21, y: 9 } and warden.quiet_turns(frog) == after_his_step
 }
+
+test "with nothing to hunt, he makes the rounds of the calls" {
+  calls = [west_pool, east_pool, Spot { x: 20, y: 2 }]
+  var warden = having_heard(calls), visited = Set<Spot>()
+  for _ in 0..300 {
+    warden.listen(1, calls)
+    visited.add(warden.at)
+  }
+
+  expect calls.all(call => visited.has(call))
+}

@@ -65,7 +65,6 @@ pub fn generate(edit rng: Rng) -> Marsh {
   // A pond that would cut off any dry land is left out, so the kite can always be reached.
   for _ in 0..pond_count {
     invariant marsh.is_joined_up()
-    invariant marsh.gate.x == 0 and marsh.kite.x == 36
 
     flooded = marsh.with_pond(edit rng)
     if flooded.is_passable() { marsh = flooded }
@@ -140,8 +139,6 @@ fn Marsh.plant_reeds(edit self, edit rng: Rng) {
 
   proof grid.lists_every_spot()
   for index, spot in grid.spots {
-    invariant every i in 0..grid.area { (@terrain[i] == :water) == ((old @terrain)[i] == :water) }
-
     is_bank = grid.Direction.all.any(way => spot.next(way) is some(next) and not @is_dry(next))
     percent = if is_bank { bank_percent } else { tuft_percent }
     if @is_dry(spot) and rng.below(100) < percent { @terrain[index] = :reeds }

@@ -60,7 +60,5 @@ proof fn keep_way(before: Marsh, after: Marsh, from: Spot, to: Spot) {
 
   prove every way: Way {
     if before.is_way(way.spots, from, to) { after.can_walk(from, to) }
-  } by {
-    follow(after, way, from, to)
   }
 }

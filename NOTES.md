@@ -8,6 +8,9 @@
   could never fill your gap.
 - Frogs stop when someone comes close, so how can a carried one sing? Here it doesn't feel
   footsteps, the player's or the warden's. Handling it or a splash still hushes it.
+- How does the warden avoid chasing the silence that he makes himself? Here he blames his boots for a
+  pause of up to 3 turns near them. He can't tell who caused it, so that can excuse a gap of mine,
+  or a carried frog's, before it has grown long enough for rule 5.
 
 ## Rules that must always hold
 1. The warden never cheats. Where he goes depends only on the calls he heard or missed, and never on
@@ -24,12 +27,15 @@
 - A call fills the spots within 3 of its frog. Frogs within 3 of each other are neighbors, and the
   one that has waited longest calls first. A frog takes a breath for a turn after each call.
 - A spot is marked `·` from its fourth quiet turn, which is longer than the chorus's usual pauses.
-- The warden favors silences that are near and fresh, and drops one as soon as a call fills it.
+  That and `×` show only on dry spots that the warden is listening for. Water just changes color.
+- The warden favors silences that are near and fresh, and would walk 2 more steps for one that's a
+  turn fresher. He drops one as soon as a call fills it.
 - He stops listening for a spot once his lantern has been over it, or if he steps within 3 of where
-  its last call came from before it has had 4 quiet turns. He blames his own boots for that, whoever
-  hushed the frog. He listens again after the next call there. So his wake is a hiding place.
+  its last call came from before it has had 4 quiet turns. He listens again after the next call
+  there. So his wake is a hiding place.
 - With nothing to hunt, he strolls a step a turn toward one of the calls that he's hearing.
-- He's shown only within 9 spots. Farther off, there's just the hole that he makes.
+- He and his lantern's `::` are shown only within 9 spots. Farther off, there's just the hole that he
+  makes.
 - A pebble flies up to 12 spots, and its ripples disturb the frogs within 4 for 8 turns.
 - Picking a frog up or putting it down takes a turn, and disturbs any frog on your spot. You carry
   one at a time, and it hops off as you take the kite.

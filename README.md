@@ -32,22 +32,51 @@ toward it at twice your pace. You're caught if a turn ends with him beside you.
 
 ## What's proved
 
-- The warden's next move and all that he remembers come from his last state and that turn's calls.
-  Where you are matters only through the frogs.
-- He hunts exactly when a spot that he's listening for has been quiet too long, and walks straight
-  toward such a spot. Otherwise he strolls toward a call that he heard, or stands still.
+These hold for every marsh and every turn, as long as the turn doesn't crash. The proofs stop at the
+rules of play, and say nothing about the screen or the keys.
+
+**The warden**
+- He sets out from the same post in every marsh. On each turn of yours, his next move and all that
+  he remembers come from his last state and that turn's calls. Where you are matters only through
+  the frogs.
+- A call fills the spots within 3, and he then counts their quiet turns. He gives a count up only
+  when his lantern passes over the spot, or when he steps within 3 of where its last call came from
+  before it has had 4 quiet turns. After that, only a call or his lantern ends it.
+- He hunts exactly when a count has reached 7, and takes up to two steps straight toward such a spot:
+  the nearest, with each quiet turn counting as two more steps. Otherwise he strolls a step toward a
+  call that he heard, or stands still if he hears none or is already there.
+
+**The frogs**
 - A disturbed frog is silent until the last of its species' undisturbed turns, and calls on that one.
 - Your footsteps and his hush frogs by the same rule. Only footsteps, ripples and handling disturb one.
 - Neighbors call together only if both are due back on that turn, and a frog that's ready stays
   silent only for a neighbor's call.
-- You're caught only beside the warden, and escape only at the gate with the kite. You move only by
-  a step onto dry land, and a refused action changes nothing.
+- A frog that you carry is where you are, and every other frog stays put. You carry at most one, and
+  none with the kite. You pick up the nearest one beside you, and keep it until you put it down or
+  take the kite.
+- A throw uses one of your three pebbles. Its ripples disturb the frogs within 4 for exactly 8 turns,
+  whatever else you throw.
+
+**You**
+- You start at the gate. From anywhere that you can get to, there's a dry way to the kite and back to
+  the gate, and no step onto dry land is refused while the night lasts. That doesn't say that you can
+  always get past the warden.
+- You're caught exactly when he's beside you or on your spot, unless you've escaped, which is being
+  at the gate with the kite. You get the kite only by stepping onto it.
+- You move only by a step onto dry land, in the direction that was asked for. An action is accepted
+  exactly when the rules allow it, and one that's refused changes nothing.
 
 ## What's only tested
 
-- There's a dry way to the kite, and the warden never hunts while you keep still.
-- The distances and counts themselves, which silence he prefers, and which ones he stops listening
-  for because he has searched them or caused them.
-- Pebbles, carrying, the screen and the keys.
+- The screen and the keys. Every spot that's drawn is compared with a plain model through six nights,
+  and each direction key is checked against where you or your aim move on the screen.
+- The numbers that the proofs take from the code: each species' count, how far a footstep is felt,
+  and which frogs are neighbors.
+- That a frog takes a breath after a call, and that the neighbor who has waited longest calls first.
+- That the warden never hunts while you keep still, that his strolls vary, and that where the gate
+  is doesn't affect them before you arrive.
+- That a marsh has ponds and every species, and that an undisturbed chorus's pauses are short.
 - The balance. Over 100 marshes, a simple bot that runs and dodges loses most, one that also waits
-  does better, and one that also carries a peeper does best.
+  does better, and one that also carries a peeper does best. Nothing shows that every marsh can be won.
+
+Indexes and arithmetic that the compiler couldn't prove safe are checked as the game runs.

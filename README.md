@@ -32,13 +32,12 @@ toward it at twice your pace. You're caught if a turn ends with him beside you.
 
 ## What's proved
 
-These hold for every marsh and every turn, as long as the turn doesn't crash. The proofs stop at the
-rules of play, and say nothing about the screen or the keys.
+These hold for every marsh and every turn that you play, as long as the turn doesn't crash. The
+proofs stop at the rules of play, and say nothing about the screen or the keys.
 
 **The warden**
-- He sets out from the same post in every marsh. On each turn of yours, his next move and all that
-  he remembers come from his last state and that turn's calls. Where you are matters only through
-  the frogs.
+- He's given the same post in every marsh. His next move and all that he remembers come from his last
+  state and that turn's calls. Where you are matters only through the frogs.
 - A call fills the spots within 3, and he then counts their quiet turns. He gives a count up only
   when his lantern passes over the spot, or when he steps within 3 of where its last call came from
   before it has had 4 quiet turns. After that, only a call or his lantern ends it.
@@ -73,8 +72,8 @@ rules of play, and say nothing about the screen or the keys.
 - The numbers that the proofs take from the code: each species' count, how far a footstep is felt,
   and which frogs are neighbors.
 - That a frog takes a breath after a call, and that the neighbor who has waited longest calls first.
-- That the warden never hunts while you keep still, that his strolls vary, and that where the gate
-  is doesn't affect them before you arrive.
+- That the warden never hunts while you keep still, and that his strolls vary.
+- His walk from his post in the few turns before you arrive, which doesn't depend on where the gate is.
 - That a marsh has ponds and every species, and that an undisturbed chorus's pauses are short.
 - The balance. Over 100 marshes, a simple bot that runs and dodges loses most, one that also waits
   does better, and one that also carries a peeper does best. Nothing shows that every marsh can be won.

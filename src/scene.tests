@@ -1,4 +1,5 @@
 // Compares what's drawn with a plain model, which takes its numbers from NOTES.md and README.md.
+import colors
 import ./balance { Bot }
 
 // The color behind a spot, which is all that shows light and silence on water or under a figure.
@@ -125,5 +126,24 @@ test "my aim shows just the spots that the splash would reach" (aim: Spot) {
     spot = grid.spots[index]
     expect look.text == if spot == aim { "><" } else { expected_text(game, spot) }
     expect look.glow == if distance(aim, spot) <= 4 { :splash } else { expected_glow(game, spot) }
+  }
+}
+
+// The color of the letters and of the background, as a terminal with this palette gets them.
+fn shown_as(style: Style, palette: colors.ColorSupport) -> (Color, Color) {
+  var pane = tui.Pane.new(1, 1, 0)
+  _ = pane.push(tui.format_runs([tui.Run { text: "x", style }], palette))
+  shown = pane.frame(0).runs()[0][0].style
+  (shown.color, shown.background)
+}
+
+test "a bullfrog in a pond shows on a terminal with 16 colors" {
+  var frame = Frame.new((2 * grid.width, grid.height))
+  draw(edit frame, Game.new(3), none)
+  bullfrogs = frame.runs().flat_map(row => row.filter(run => run.text.contains("B")))
+  expect not bullfrogs.is_empty()
+  for run in bullfrogs {
+    (letters, background) = shown_as(run.style, :ansi16)
+    expect letters != background
   }
 }

@@ -147,3 +147,44 @@ test "a bullfrog in a pond shows on a terminal with 16 colors" {
     expect letters != background
   }
 }
+
+test "no color of letters matches a background, however few colors the terminal has" {
+  set_time_limit(120s)
+  var inks = Set<Color>(), backgrounds = Set<Color>()
+  for seed in 0..3 {
+    var game = Game.new(u32(seed))
+    bot = Bot.new(game)
+    while game.status() == :playing and game.turns < 200 {
+      game.play(if game.turns == 30 { :throw(game.player) } else { bot.choose(game) })
+      var frame = Frame.new((2 * grid.width, grid.height))
+      draw(edit frame, game, if game.turns % 2 == 0 { game.player } else { none })
+      for row in frame.runs() {
+        for run in row {
+          inks.add(run.style.color)
+          backgrounds.add(run.style.background)
+        }
+      }
+    }
+  }
+
+  expect inks.has_all(Set.of([
+    ripple_color,
+    alarm_color,
+    lantern_color,
+    frog_color(:bullfrog, false),
+  ]))
+  expect backgrounds.has(splash_glow)
+
+  // This tries every pair, so it doesn't matter which of them met in those nights.
+  var clashes = List<(Color, Color)>()
+  for palette in [colors.ColorSupport.ansi16, :ansi256, :true_color] {
+    for color in inks {
+      for background in backgrounds {
+        shown = shown_as(Style { color, background }, palette)
+        if shown.0 == shown.1 { clashes.push((color, background)) }
+      }
+    }
+  }
+
+  expect clashes == []
+}

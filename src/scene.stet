@@ -11,6 +11,7 @@ const sight_radius = 9
 // A gap is marked once it has lasted longer than the chorus's usual pauses.
 const warning_turns = warden.usual_pause + 1
 
+// A terminal with 16 colors goes by hue, so a dim color can vanish on a dark one of the same hue.
 pub const night: Color = :rgb(5, 7, 12)
 pub const kite_color: Color = :rgb(255, 125, 205)
 pub const player_color: Color = :rgb(255, 255, 255)
@@ -20,7 +21,7 @@ pub const lantern_color: Color = :rgb(255, 220, 120)
 const gate_color: Color = :rgb(225, 190, 140)
 pub const ripple_color: Color = :rgb(170, 215, 255)
 const splash_glow: Color = :rgb(34, 56, 104)
-const water_color: Color = :rgb(62, 108, 170)
+const water_color: Color = :rgb(75, 125, 210)
 const reed_color: Color = :rgb(62, 98, 68)
 
 pub table letter(species: Species) -> Str {
@@ -31,11 +32,11 @@ pub table letter(species: Species) -> Str {
 
 pub table frog_color(species: Species, is_calling: Bool) -> Color {
   :peeper     | true  => :rgb(240, 250, 120)
-  :peeper     | false => :rgb(150, 158, 78)
+  :peeper     | false => :rgb(120, 175, 70)
   :green_frog | true  => :rgb(110, 245, 160)
   :green_frog | false => :rgb(70, 155, 105)
   :bullfrog   | true  => :rgb(200, 165, 255)
-  :bullfrog   | false => :rgb(135, 112, 180)
+  :bullfrog   | false => :rgb(150, 112, 180)
 }
 
 // What one spot shows, which is always two characters wide.

@@ -197,6 +197,14 @@ test "a small terminal follows my aim" {
   expect screen_after("t" + "d".repeat(12), (20, 9)).contains("><")
 }
 
+test "on a small terminal, I can scroll down to the last of the rules" {
+  expect screen_after("?" + "\x1b[B".repeat(30), (60, 16)).contains("Quit.")
+}
+
+test "a narrow terminal still counts my pebbles" {
+  expect screen_after("tt", (40, 12)).contains("pebbles 2")
+}
+
 test "any keys work on a screen of any size" (seed: u32, choices: List<u8>, size: (u8, u8)) {
   keys = "wasdddtf ?rn"
   var app = in_marsh(seed), session = ui.Session.new((Int(size.0) % 100, Int(size.1) % 30))

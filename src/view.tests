@@ -205,6 +205,51 @@ test "a narrow terminal still counts my pebbles" {
   expect screen_after("tt", (40, 12)).contains("pebbles 2")
 }
 
+// Each of these is from the smallest that's of any use to a little more than the game needs.
+type Columns = Int where 20 <= it <= 84
+type Rows = Int where 12 <= it <= 26
+
+// The words of some text, with one space before and after each, wherever its rows broke.
+fn flowed(text: Str) -> Text { " " + text.words().list().join(" ") + " " }
+
+test "I can read every word of the rules, whatever the terminal's size" (
+  columns: Columns,
+  rows: Rows,
+) {
+  var app = App.new(1), session = ui.Session.new((columns, rows)), seen = Set<Text>()
+  down = each("\x1b[B", "s", "j")
+  for _ in 0..60 {
+    frame = session.render((edit provider) => with ui.View = edit provider { show(edit app) })
+    for word in frame.text().words() { seen.add(word) }
+    session.send_keys(down)
+  }
+
+  expect screen_after("?").words().filter(word => not seen.has(word)) == []
+}
+
+test "a terminal of any size shows how the night stands, and what I can do next" (
+  columns: Columns,
+  rows: Rows,
+) {
+  (keys, focus, next) = each(
+    ("", "@", "? help q quit"),
+    ("f", "@", "? help q quit"),
+    ("sf", "@", "? help q quit"),
+    ("dadadada", "@", "? help q quit"),
+    ("ttt", "><", "arrows aim t throw esc cancel"),
+    ("da".repeat(40), "@", "r try this marsh again n next marsh q quit"),
+  )
+  var app = in_marsh(1)
+  message = type_keys(edit app, keys).lines()[21].trim()
+  screen = flowed(type_keys(edit app, "", (columns, rows)))
+  expect message.ends_with(".") or message.ends_with("!")
+  expect screen.contains(flowed(message)) and screen.contains(focus)
+  expect screen.contains(" marsh 1 pebbles {app.game.pebbles} turn {app.game.turns} ")
+  expect screen.contains(" {next} ")
+  expect screen.contains("p peeper") == screen.contains("B bullfrog 9")
+  expect screen.contains("· going") == screen.contains("× too quiet")
+}
+
 test "any keys work on a screen of any size" (seed: u32, choices: List<u8>, size: (u8, u8)) {
   keys = "wasdddtf ?rn"
   var app = in_marsh(seed), session = ui.Session.new((Int(size.0) % 100, Int(size.1) % 30))

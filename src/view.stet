@@ -12,8 +12,8 @@ const title = "A Hole in the Chorus"
 const text_color: Color = :rgb(200, 210, 215)
 const faint_color: Color = :rgb(125, 140, 150)
 
-// The rows that aren't the marsh: a heading above it, and a message, a legend and the keys below.
-const frame_rows = 4
+// The rules wrap at this width, even on a wide terminal.
+const help_width = 72
 
 type Line = List<Run>
 
@@ -28,14 +28,20 @@ table keys_for(direction: Direction) -> [Key; 3] {
 pub fn show(edit app: App) {
   if ui.is_pressed(:char('q')) { ui.quit() }
   if app.is_reading_help { handle_help_keys(edit app) } else { handle_marsh_keys(edit app) }
-
-  ui.canvas((edit frame) => {
-    fill_with_night(edit frame)
-    if app.is_reading_help { draw_help(edit frame) } else { draw_marsh(edit frame, app) }
-  })
+  if app.is_reading_help {
+    show_help()
+  } else {
+    ui.canvas((edit frame) => draw_marsh(edit frame, app))
+  }
 }
 
 fn handle_help_keys(edit app: App) {
+  for direction in [Direction.north, :south] {
+    for key in keys_for(direction) {
+      if ui.is_pressed(key) { ui.scroll_by("rules", direction.dy) }
+    }
+  }
+
   for key in [Key.enter, :escape, :char(' '), :char('?')] {
     if ui.is_pressed(key) { app.toggle_help() }
   }
@@ -71,19 +77,26 @@ fn fill_with_night(edit frame: Frame) {
 }
 
 fn draw_marsh(edit frame: Frame, app: App) {
+  above = heading(app, frame.columns)
+  below = footer(app, frame.columns)
+  spare_rows = max(frame.rows - above.size - below.size, 0)
+
   // A blank row above and below the marsh is the first thing that a short terminal loses.
-  marsh_rows = (frame.rows - frame_rows).clamp(0, grid.height + 2)
-  top = max(frame.rows - frame_rows - marsh_rows, 0) / 2
+  marsh_rows = min(spare_rows, grid.height + 2)
+  top = (spare_rows - marsh_rows) / 2
   var window = Frame.new((frame.columns, marsh_rows))
   fill_with_night(edit window)
   scene.draw(edit window, app.game, app.aim)
 
-  put_centered(edit frame, top, heading(app))
-  frame.put_frame(0, top + 1, window)
-  for row, line in [[message(app)], legend(), key_help(app)] {
-    put_centered(edit frame, top + 1 + marsh_rows + row, line)
+  fill_with_night(edit frame)
+  for row, line in above { put_centered(edit frame, top + row, line) }
+  frame.put_frame(0, top + above.size, window)
+  for row, line in below {
+    put_centered(edit frame, top + above.size + marsh_rows + row, line)
   }
 }
+
+fn fits(line: [Run], columns: Size) -> Bool { tui.row_width(line) <= columns }
 
 fn put_centered(edit frame: Frame, row: Int, line: [Run]) {
   frame.put_row(max(frame.columns - tui.row_width(line), 0) / 2, row, line)
@@ -97,9 +110,21 @@ fn bold(text: Str, color: Color = text_color) -> Run {
   Run { text, style: Style { color, background: scene.night, bold: true } }
 }
 
-fn heading(app: App) -> Line {
-  status = "    marsh {app.seed}    pebbles {app.game.pebbles}    turn {app.game.turns}"
-  [bold(title), plain(status, faint_color)]
+fn heading(app: App, columns: Size) -> List<Line> {
+  status = "marsh {app.seed}    pebbles {app.game.pebbles}    turn {app.game.turns}"
+  with_title: Line = [bold(title), plain("    {status}", faint_color)]
+  if fits(with_title, columns) {
+    [with_title]
+  } else {
+    tui.wrap([plain(status, faint_color)], columns)
+  }
+}
+
+// A message that wraps takes the legend's row, so that the marsh doesn't jump.
+fn footer(app: App, columns: Size) -> List<Line> {
+  var lines = tui.wrap([message(app)], columns)
+  if lines.size == 1 { lines.push(legend(columns)) }
+  lines + tui.wrap(key_help(app, columns), columns)
 }
 
 fn message(app: App) -> Run {
@@ -141,7 +166,8 @@ fn frog_letter(species: Species) -> Run {
   bold(scene.letter(species), scene.frog_color(species, true))
 }
 
-fn legend() -> Line {
+// This leaves out what there's no room for, since it's all in the rules too.
+fn legend(columns: Size) -> Line {
   species = Species.all.flat_map(each_species => {
     [
       frog_letter(each_species),
@@ -149,15 +175,17 @@ fn legend() -> Line {
     ]
   })
 
-  species + [
+  with_marks = species + [
     bold("·", scene.warning_color),
     plain(" going quiet   ", faint_color),
     bold("×", scene.alarm_color),
     plain(" too quiet", faint_color),
   ]
+
+  if fits(with_marks, columns) { with_marks } else if fits(species, columns) { species } else { [] }
 }
 
-fn key_help(app: App) -> Line {
+fn key_help(app: App, columns: Size) -> Line {
   if app.game.status() != :playing {
     return key_list([("r", "try this marsh again"), ("n", "next marsh"), ("q", "quit")])
   }
@@ -167,7 +195,7 @@ fn key_help(app: App) -> Line {
   }
 
   frog = if app.game.chorus.carried() is none { "lift frog" } else { "drop frog" }
-  key_list([
+  every_key = key_list([
     ("arrows", "creep"),
     ("space", "wait"),
     ("f", frog),
@@ -175,24 +203,39 @@ fn key_help(app: App) -> Line {
     ("?", "help"),
     ("q", "quit"),
   ])
+
+  if fits(every_key, columns) { every_key } else { key_list([("?", "help"), ("q", "quit")]) }
 }
 
 fn key_list(keys: [(Str, Str)]) -> Line {
   keys.flat_map(((key, effect)) => [bold(" {key}"), plain(" {effect}  ", faint_color)])
 }
 
-fn draw_help(edit frame: Frame) {
-  lines = help_lines()
-  widest = lines.map(line => tui.row_width(line)).max() else 0
-  left = max(frame.columns - widest, 0) / 2
-  top = max(frame.rows - lines.size, 0) / 2
-  for row, line in lines { frame.put_row(left, top + row, line) }
+fn show_help() {
+  ui.with_size((columns, rows) => {
+    // This leaves room for a scrollbar.
+    width = (columns - 2).clamp(1, help_width)
+    lines = help_lines().flat_map(line => tui.wrap(line, width))
+    padding = (max(columns - 2 - width, 0) / 2, max(rows - lines.size, 0) / 2)
+    ui.column(
+      width: :fill,
+      height: :fill,
+      padding: padding,
+      style: Style { color: text_color, background: scene.night },
+      () => {
+        ui.scroll("rules", takes_focus: false, () => {
+          for line in lines { ui.styled_text(line) }
+        })
+      },
+    )
+  })
 }
 
 fn help_lines() -> List<Line> {
+  blank: Line = [plain(" ")]
   var lines: List<Line> = [
     [bold(title, scene.lantern_color), plain("    Press Enter to creep in.")],
-    [],
+    blank,
     [
       plain("You "),
       bold("@", scene.player_color),
@@ -201,7 +244,7 @@ fn help_lines() -> List<Line> {
       plain(" and slip back out of the gate ╫╫."),
     ],
     [plain("Footsteps hush the frogs, and each needs its own count of calm turns:")],
-    [],
+    blank,
   ]
   for species in Species.all {
     label = species.label.pad_end(12)
@@ -209,19 +252,19 @@ fn help_lines() -> List<Line> {
   }
 
   lines + [
-    [],
+    blank,
     [
       plain("The warden "),
       bold("W", scene.lantern_color),
-      plain(" sees only what's beside him, but he listens. When a patch"),
-    ],
-    [
+      plain(" sees only what's beside him, but he listens. When a patch "),
       plain("has had no call for {warden.patience} turns "),
       bold("×", scene.alarm_color),
-      plain(", he wades over at twice your pace. His"),
+      plain(", he wades over at twice your pace. His boots hush frogs too, so from far off "),
+      plain("you can see the hole he makes. A patch that's only going quiet is marked "),
+      bold("·", scene.warning_color),
+      plain("."),
     ],
-    [plain("boots hush frogs too, so from far off you can see the hole he makes.")],
-    [],
+    blank,
     key_line("arrows", "Creep. So do wasd and hjkl."),
     key_line("space", "Wait, and let bold frogs fill your gap. Try 3 steps, 2 waits."),
     key_line("f", "Carry a frog to sing for you. The kite will need both hands."),

@@ -197,6 +197,12 @@ test "a small terminal follows my aim" {
   expect screen_after("t" + "d".repeat(12), (20, 9)).contains("><")
 }
 
+test "the rules all show at 80 by 24, in paragraphs" {
+  lines = screen_after("?").trim().lines()
+  expect lines[0].starts_with("A Hole in the Chorus") and lines[lines.size - 1].ends_with("Quit.")
+  expect lines.count(line => line.is_blank()) == 4
+}
+
 test "on a small terminal, I can scroll down to the last of the rules" {
   expect screen_after("?" + "\x1b[B".repeat(30), (60, 16)).contains("Quit.")
 }

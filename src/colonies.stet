@@ -86,3 +86,9 @@ test "every species is there, and no undisturbed frog pauses for long" (seed: u3
     expect chorus.frogs.all(frog => frog.pause <= max_neighbors)
   }
 }
+
+test "marsh 42396 has green frogs" {
+  var rng = random.new(42_396)
+  land = marsh.generate(edit rng)
+  expect settle(land, edit rng).any(frog => frog.species == :green_frog)
+}

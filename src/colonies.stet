@@ -28,7 +28,15 @@ const colony_species: [Species; 10] = [
 
 data Colony { middle: Spot, species: Species }
 
+pub spec fn has_every_species(settled: [Frog]) -> Bool {
+  every species: Species {
+    any frog in settled { frog.species == species }
+  }
+}
+
 pub fn settle(land: Marsh, edit rng: Rng) -> List<Frog> {
+  claim has_every_species(result)
+
   // The gate or the kite would hide a frog that sat there.
   claim every frog in result {
     not frog.is_carried and frog.at != land.gate and frog.at != land.kite

@@ -75,7 +75,7 @@ spec fn Game.is_at_start(self) -> Bool {
 }
 
 pub fn Game.new(seed: u32) -> Game {
-  claim result.is_at_start()
+  claim result.is_at_start(), colonies.has_every_species(result.chorus.frogs)
 
   // He sets out from the same post in every marsh, wherever the player will come in.
   claim before Game.at_dusk(_, _, warden) {
@@ -92,6 +92,8 @@ fn Game.at_dusk(marsh: Marsh, take chorus: Chorus, warden: Warden) -> Game {
   proved require marsh.is_joined_up()
   proved require every frog in chorus.frogs { not frog.is_carried }
   claim result.is_at_start()
+  claim result.chorus.frogs.size == chorus.frogs.size
+  claim every i, frog in chorus.frogs { result.chorus.frogs[i].species == frog.species }
 
   var game = Game { marsh, chorus, warden, player: marsh.gate }
   for _ in 0..dusk_turns { game.stir([]) }

@@ -42,6 +42,18 @@ pub fn settle(land: Marsh, edit rng: Rng) -> List<Frog> {
     not frog.is_carried and frog.at != land.gate and frog.at != land.kite
   }
 
+  // Very rarely a species gets no home, and then they all settle again.
+  loop {
+    settled = scatter(land, edit rng)
+    if Species.all.all(species => settled.any(frog => frog.species == species)) { return settled }
+  }
+}
+
+fn scatter(land: Marsh, edit rng: Rng) -> List<Frog> {
+  claim every frog in result {
+    not frog.is_carried and frog.at != land.gate and frog.at != land.kite
+  }
+
   var homes = copy grid.spots, colonies = List<Colony>(), settled = List<Frog>()
   for species in colony_species {
     colonies.push(Colony { middle: grid.spot_at(rng.below(grid.area)), species })

@@ -90,13 +90,25 @@ test "a bold frog fills the gap that a timid one leaves" {
   }
 }
 
-test "he never hunts while I keep still" (seed: u32) {
+test "he doesn't hunt in the first 60 turns if I keep still" (seed: u32) {
   var game = Game.new(seed)
   expect game.status() == :playing
   while game.status() == :playing and game.turns < 60 {
     game.play(:wait)
     expect not game.warden.is_hunting()
   }
+}
+
+// Frogs that he hushed come back on time, and crowd a neighbor into a pause of four turns. That's
+// too long to blame on his boots, which then hush it.
+test "very rarely he hunts a silence of his own making, and soon gives it up" {
+  var game = Game.new(82_543), hunts = List<Int>()
+  while game.turns < 630 {
+    game.play(:wait)
+    if game.warden.is_hunting() { hunts.push(game.turns) }
+  }
+
+  expect hunts == [618, 619]
 }
 
 test "wherever I stand, he goes the same way" (seed: u32, hiding_place: Spot) {

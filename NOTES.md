@@ -10,13 +10,26 @@
   footsteps, the player's or the warden's. Handling it or a splash still hushes it.
 - How does the warden avoid chasing the silence that he makes himself? Here he blames his boots for a
   pause of up to 3 turns near them. He can't tell who caused it, so that can excuse a gap of mine,
-  or a carried frog's, before it has grown long enough for rule 5.
+  or a carried frog's, before it has grown long enough for rule 5. It isn't rare: a player who just
+  runs has their own spot excused in about a third of marshes, as on turn 8 of `dddddddd` in marsh
+  206.
+- Should he ever hunt a silence of his own making? Here he very rarely does, when frogs that he hushed
+  come back and crowd a neighbor into a pause of 4 turns, just before his boots hush it too. Keep still
+  in marsh 82543, and he does on turn 618. Blaming his boots for longer would excuse more of my gaps.
+- Should he catch me in mid-stride? Here only the end of a turn counts, so a hunting warden can step
+  beside me and away again, as on the last turn of `ssdddddddwwww.` in marsh 571.
+- Does a frog call on the last of its undisturbed turns, or on the one after? Here it's the last, so
+  a peeper shows `2`, `1` and `♪`.
+- May I leave a frog on the gate or on another frog? Here I may, and it sings as usual.
+  But the gate hides it, as after `dfafww` in marsh 3, and of two frogs on a spot only one shows,
+  which is the one that `f` lifts. Putting it down there could be refused.
+- Should `q` ask first? Here it quits at once, even in mid-crossing, and it's next to `w` and `a`.
 
 ## Rules that must always hold
 1. The warden never cheats. Where he goes depends only on the calls he heard or missed, and never on
    where I really am.
-2. A frog that's disturbed stays silent for exactly its species' number of undisturbed turns, and
-   then calls.
+2. A frog that's disturbed needs exactly its species' number of undisturbed turns. It calls on the
+   last of them, and not before.
 3. The warden's footsteps hush frogs just as mine do.
 4. Frogs take turns: one that's singing doesn't call over a neighbor, and doesn't waste a pause.
 5. The warden hurries only toward a patch that has been quiet too long, and he never ignores them.
@@ -41,4 +54,7 @@
   one at a time, and it hops off as you take the kite.
 - A key that's refused, aiming and reading the rules take no turn.
 - Reaching the gate with the kite wins, even if the warden is beside it.
+- Waiting or pressing `f` while aiming puts the pebble away, and then acts as usual.
+- While you stand where the kite lay, its message shows in place of the warning that he's hunting.
+- A narrow terminal leaves out the title, the legend and most of the keys. `?` shows the rules.
 - Reeds are only scenery, and frogs don't block the way.

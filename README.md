@@ -8,7 +8,8 @@ singing.
     tmp/main              # a random marsh
     tmp/main --marsh 12   # the same marsh every time
 
-It fits 80 by 24, scrolls on a smaller terminal, and looks best in true color.
+It fits 80 by 24, and looks best in true color. On a smaller terminal the marsh scrolls to follow
+you, and the up and down keys scroll the rules.
 
 ## How to play
 
@@ -24,7 +25,8 @@ It fits 80 by 24, scrolls on a smaller terminal, and looks best in true color.
 Song lights the marsh, so silence shows as a hole. A footstep hushes the frogs within three spots,
 and each then counts down its undisturbed turns: 2 for a peeper `p`, 5 for a green frog `g` and 9
 for a bullfrog `B`. A spot that has had no call for 7 turns is marked `×`, and the warden `W` wades
-toward it at twice your pace. You're caught if a turn ends with him beside you.
+toward it at twice your pace, unless he has searched it already or blames his own boots. You're
+caught if a turn ends with him beside you.
 
 - **Wait** near peepers, and they'll fill your gap. Try three steps and two waits.
 - **Carry** a singer, which doesn't feel footsteps. The kite takes both hands, though.
@@ -46,6 +48,7 @@ proofs stop at the rules of play, and say nothing about the screen or the keys.
   call that he heard, or stands still if he hears none or is already there.
 
 **The frogs**
+- Every marsh starts with all three species.
 - A disturbed frog is silent until the last of its species' undisturbed turns, and calls on that one.
 - Your footsteps and his hush frogs by the same rule. Only footsteps, ripples and handling disturb one.
 - Neighbors call together only if both are due back on that turn, and a frog that's ready stays
@@ -60,8 +63,8 @@ proofs stop at the rules of play, and say nothing about the screen or the keys.
 - You start at the gate. From anywhere that you can get to, there's a dry way to the kite and back to
   the gate, and no step onto dry land is refused while the night lasts. That doesn't say that you can
   always get past the warden.
-- You're caught exactly when he's beside you or on your spot, unless you've escaped, which is being
-  at the gate with the kite. You get the kite only by stepping onto it.
+- You're caught exactly when a turn ends with him beside you or on your spot, unless you've escaped,
+  which is being at the gate with the kite. You get the kite only by stepping onto it.
 - You move only by a step onto dry land, in the direction that was asked for. An action is accepted
   exactly when the rules allow it, and one that's refused changes nothing.
 
@@ -69,12 +72,15 @@ proofs stop at the rules of play, and say nothing about the screen or the keys.
 
 - The screen and the keys. Every spot that's drawn is compared with a plain model through six nights,
   and each direction key is checked against where you or your aim move on the screen.
+- That no words are cut off on a terminal of 20 by 12 or more, and that nothing in the marsh gets
+  the color of its background on one with 16 or 256 colors.
 - The numbers that the proofs take from the code: each species' count, how far a footstep is felt,
   and which frogs are neighbors.
 - That a frog takes a breath after a call, and that the neighbor who has waited longest calls first.
-- That the warden never hunts while you keep still, and that his strolls vary.
+- That the warden doesn't hunt in the first 60 turns if you keep still, and that his strolls vary.
+  Very rarely he hunts a silence that he made himself, and a stroll can bring him beside you.
 - His walk from his post in the few turns before you arrive, which doesn't depend on where the gate is.
-- That a marsh has ponds and every species, and that an undisturbed chorus's pauses are short.
+- That a marsh has ponds, and that an undisturbed chorus's pauses are short.
 - The balance. Over 100 marshes, a simple bot that runs and dodges loses most, one that also waits
   does better, and one that also carries a peeper does best. Nothing shows that every marsh can be won.
 

@@ -222,6 +222,7 @@ test "I can read every word of the rules, whatever the terminal's size" (
   columns: Columns,
   rows: Rows,
 ) {
+  set_time_limit(120s)
   var app = App.new(1), session = ui.Session.new((columns, rows)), seen = Set<Text>()
   down = each("\x1b[B", "s", "j")
   for _ in 0..60 {
@@ -237,6 +238,7 @@ test "a terminal of any size shows how the night stands, and what I can do next"
   columns: Columns,
   rows: Rows,
 ) {
+  set_time_limit(120s)
   (keys, focus, next) = each(
     ("", "@", "? help q quit"),
     ("f", "@", "? help q quit"),

@@ -267,3 +267,26 @@ test "any keys work on a screen of any size" (seed: u32, choices: List<u8>, size
     expect app.game.marsh.is_dry(app.game.player)
   }
 }
+
+// A terminal that stays open between keys, so it remembers how far the rules have scrolled.
+type Sitting { app: App, session: ui.Session }
+
+// This presses Enter at the rules.
+fn Sitting.new(seed: u32, size: (Int, Int) = (80, 24)) -> Sitting {
+  var sitting = Sitting { app: App.new(seed), session: ui.Session.new(size) }
+  _ = sitting.press("\r")
+  sitting
+}
+
+// Returns the text on the screen after these keys.
+fn Sitting.press(edit self, keys: Str) -> Text {
+  @session.send_keys(keys, uses_alt: false)
+  @session.render((edit provider) => with ui.View = edit provider { show(edit @app) }).text()
+}
+
+test "brushing q in mid-crossing asks first" {
+  var sitting = Sitting.new(3)
+  screen = sitting.press("dddq")
+  expect not sitting.session.has_quit()
+  expect screen.contains("Give up this crossing?")
+}

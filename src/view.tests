@@ -290,3 +290,32 @@ test "brushing q in mid-crossing asks first" {
   expect not sitting.session.has_quit()
   expect screen.contains("Give up this crossing?")
 }
+
+// Every key but Ctrl-C, as a terminal sends it: each ASCII byte, and then the arrows, Home, End,
+// Shift-Tab, Insert, Delete, Page Up, Page Down and F1.
+fn single_keys() -> List<Text> {
+  typed = List.filled_by(128, byte => "{Char(u8(byte))}").filter(key => key != "\x03")
+  sequences = ["[A", "[B", "[C", "[D", "[H", "[F", "[Z", "[2~", "[3~", "[5~", "[6~", "OP"]
+  typed + sequences.map(sequence => "\x1b{sequence}")
+}
+
+// What I may be in the middle of: walking, aiming, reading, both, carrying, or being refused.
+const activities: List<Text> = ["", "td", "?", "t?", "f", "t" + "a".repeat(13)]
+
+type Steps = List<Direction> where it.size <= 6
+
+test "no single key ends a crossing that's under way" (seed: u32, steps: Steps) {
+  set_time_limit(120s)
+  var start = Sitting.new(seed, (40, 12))
+  _ = start.press(" " + steps.map(step => key_for(:walk(step))).join("") + each(activities))
+  if start.app.game.status() != :playing { return }
+
+  var fatal_keys = List<Text>()
+  for key in single_keys() {
+    var sitting = copy start
+    _ = sitting.press(key)
+    if sitting.session.has_quit() or sitting.app.game.turns == 0 { fatal_keys.push(key) }
+  }
+
+  expect fatal_keys == []
+}

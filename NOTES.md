@@ -23,7 +23,6 @@
 - May I leave a frog on the gate or on another frog? Here I may, and it sings as usual.
   But the gate hides it, as after `dfafww` in marsh 3, and of two frogs on a spot only one shows,
   which is the one that `f` lifts. Putting it down there could be refused.
-- Should `q` ask first? Here it quits at once, even in mid-crossing, and it's next to `w` and `a`.
 
 ## Rules that must always hold
 1. The warden never cheats. Where he goes depends only on the calls he heard or missed, and never on
@@ -35,6 +34,7 @@
 5. The warden hurries only toward a patch that has been quiet too long, and he never ignores them.
 6. I'm caught only in the light of his lantern, and I win only by bringing the kite to the gate.
 7. I can always walk to the kite and back.
+8. No single key but Ctrl-C ends a crossing that's under way by quitting.
 
 ## Other rules that a player would notice
 - A call fills the spots within 3 of its frog. Frogs within 3 of each other are neighbors, and the
@@ -52,7 +52,9 @@
 - A pebble flies up to 12 spots, and its ripples disturb the frogs within 4 for 8 turns.
 - Picking a frog up or putting it down takes a turn, and disturbs any frog on your spot. You carry
   one at a time, and it hops off as you take the kite.
-- A key that's refused, aiming and reading the rules take no turn.
+- A key that's refused, aiming, reading the rules and being asked about quitting take no turn.
+- Going back from that question leaves the aim, the rules and the message just as they were. While it
+  asks, every key but `y`, `n`, Esc and Ctrl-C does nothing, even `q` and Ctrl-Z.
 - Reaching the gate with the kite wins, even if the warden is beside it.
 - Waiting or pressing `f` while aiming puts the pebble away, and then acts as usual.
 - While you stand where the kite lay, its message shows in place of the warning that he's hunting.

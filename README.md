@@ -20,7 +20,9 @@ you, and the up and down keys scroll the rules.
 | `f` | Pick up a frog beside you, or put it down. |
 | `t` | Aim one of your three pebbles. `t` or Enter throws it, and Esc keeps it. |
 | `r`, `n` | Once the night is over, try the same marsh again, or the next one. |
-| `?`, `q` | Read the rules, or quit. |
+| `?` | Read the rules. |
+| `q` | Quit. From a night's first turn to its end, it asks first: `y` quits, and `n` or Esc goes back. |
+| Ctrl-C | Quit at once. |
 
 Song lights the marsh, so silence shows as a hole. A footstep hushes the frogs within three spots,
 and each then counts down its undisturbed turns: 2 for a peeper `p`, 5 for a green frog `g` and 9
@@ -35,7 +37,8 @@ caught if a turn ends with him beside you.
 ## What's proved
 
 These hold for every marsh and every turn that you play, as long as the turn doesn't crash. The
-proofs stop at the rules of play, and say nothing about the screen or the keys.
+proofs stop at the rules of play, and say nothing about the screen or the keys, apart from the last
+line below.
 
 **The warden**
 - He's given the same post in every marsh. His next move and all that he remembers come from his last
@@ -67,6 +70,8 @@ proofs stop at the rules of play, and say nothing about the screen or the keys.
   which is being at the gate with the kite. You get the kite only by stepping onto it.
 - You move only by a step onto dry land, in the direction that was asked for. An action is accepted
   exactly when the rules allow it, and one that's refused changes nothing.
+- From a night's first turn to its end, the game's own keys can't quit unless it's already asking
+  whether to give up. Which keys ask and answer is only tested, and so is Ctrl-C.
 
 ## What's only tested
 

@@ -6,6 +6,7 @@ pub type App {
   pub readonly seed: u32,
   pub readonly game: Game,
   pub readonly is_reading_help: Bool = false,
+  pub readonly is_asking_to_quit: Bool = false,
   // Where a pebble would land, while the player is aiming one.
   pub readonly aim: Spot? = none,
   // Why the last key did nothing.
@@ -17,6 +18,13 @@ pub fn App.new(seed: u32) -> App { App { seed, game: Game.new(seed), is_reading_
 pub fn App.start_night(edit self, seed: u32) { self = App { seed, game: Game.new(seed) } }
 
 pub fn App.toggle_help(edit self) { @is_reading_help = not @is_reading_help }
+
+// Whether quitting now would throw a crossing away.
+pub fn App.is_under_way(self) -> Bool { @game.turns > 0 and @game.status() == :playing }
+
+pub fn App.ask_to_quit(edit self) { @is_asking_to_quit = true }
+
+pub fn App.keep_playing(edit self) { @is_asking_to_quit = false }
 
 // Moves the aim if there is one, and otherwise the player.
 pub fn App.steer(edit self, direction: Direction) {

@@ -19,10 +19,20 @@ test "q quits, and the terminal is put back" {
   expect Stdout.out.contains("Chorus")
 }
 
-test "Ctrl-C isn't a success" {
+test "in mid-crossing, q and then y quits, and the terminal is put back" {
   run_as_written()
-  Stdin.after(1s, "\x03")
-  expect main() == 130
+  Env.arguments = ["--marsh", "3"]
+  Stdin.after(1s, "\rdddq")
+  Stdin.after(2s, "y")
+  expect main() == 0 and Terminal.mode is :normal
+  expect Stdout.out.contains("crossing?")
+}
+
+test "Ctrl-C always quits, and isn't a success" {
+  run_as_written()
+  Env.arguments = ["--marsh", "3"]
+  Stdin.after(1s, each("", "\rddd", "\rdddq", "\rd?q") + "\x03")
+  expect main() == 130 and Terminal.mode is :normal
 }
 
 test "the terminal is put back after SIGTERM" {

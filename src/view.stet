@@ -26,13 +26,36 @@ table keys_for(direction: Direction) -> [Key; 3] {
 
 // This runs again after every key, so the state changes only inside a handler.
 pub fn show(edit app: App) {
-  if ui.is_pressed(:char('q')) { ui.quit() }
+  // A crossing that's under way is given up only by answering a question that was already showing.
+  claim if (old app).game.turns > 0 and (old app).game.status() == :playing {
+    (old app).is_asking_to_quit or ui.quit never called
+  }
+
+  if app.is_asking_to_quit { show_quit_question(edit app) }
+  if ui.is_pressed(:char('q')) {
+    if app.is_under_way() { app.ask_to_quit() } else { ui.quit() }
+  }
+
   if app.is_reading_help { handle_help_keys(edit app) } else { handle_marsh_keys(edit app) }
   if app.is_reading_help {
     show_help()
   } else {
     ui.canvas((edit frame) => draw_marsh(edit frame, app))
   }
+}
+
+// A dialog takes every key, and what's behind it stays as it was, even how far it has scrolled.
+fn show_quit_question(edit app: App) {
+  ui.dialog("quit", "", width: :fit, () => {
+    ui.text("Give up this crossing?")
+    ui.text("y quit")
+    ui.text("n or esc go back")
+    if ui.is_pressed(:char('y')) { ui.quit() }
+    if ui.is_pressed(:char('n')) or ui.is_pressed(:escape) { app.keep_playing() }
+
+    // No other key does anything, and this one would suspend the game if it weren't taken.
+    _ = ui.is_pressed(:char('z'), mods: :ctrl)
+  })
 }
 
 fn handle_help_keys(edit app: App) {

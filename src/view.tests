@@ -299,15 +299,26 @@ fn single_keys() -> List<Text> {
   typed + sequences.map(sequence => "\x1b{sequence}")
 }
 
-// What I may be in the middle of: walking, aiming, reading, both, carrying, or being refused.
-const activities: List<Text> = ["", "td", "?", "t?", "f", "t" + "a".repeat(13)]
+// What I may be in the middle of.
+table Activity       | keys: Str {
+  walking            | ""
+  aiming             | "td"
+  reading            | "?"
+  aiming_and_reading | "t?"
+  lifting            | "f"
+  being_refused      | "taaaaaaaaaaaaa"
+}
 
 type Steps = List<Direction> where it.size <= 6
 
-test "no single key ends a crossing that's under way" (seed: u32, steps: Steps) {
+test "no single key ends a crossing that's under way" (
+  seed: u32,
+  steps: Steps,
+  activity: Activity,
+) {
   set_time_limit(120s)
   var start = Sitting.new(seed, (40, 12))
-  _ = start.press(" " + steps.map(step => key_for(:walk(step))).join("") + each(activities))
+  _ = start.press(" " + steps.map(step => key_for(:walk(step))).join("") + activity.keys)
   if start.app.game.status() != :playing { return }
 
   var fatal_keys = List<Text>()
@@ -318,4 +329,82 @@ test "no single key ends a crossing that's under way" (seed: u32, steps: Steps) 
   }
 
   expect fatal_keys == []
+}
+
+test "while it asks, d, space and q do nothing, n goes back, and y quits" {
+  var sitting = Sitting.new(3)
+  before = sitting.press("ddd")
+  question = sitting.press("q")
+  for key in ["d", " ", "q"] { expect sitting.press(key) == question }
+  expect sitting.press("n") == before and before.contains("turn 3")
+  expect not sitting.session.has_quit()
+
+  _ = sitting.press("qy")
+  expect sitting.session.has_quit()
+}
+
+test "Esc at the question keeps my aim" {
+  var sitting = Sitting.new(3)
+  expect sitting.press("dtddq").contains("Give up this crossing?")
+
+  screen = sitting.press("\x1b")
+  expect screen.contains("pebbles 3    turn 1") and not screen.contains("Give up")
+  (column, row) = find_on(screen, "@") else panic("I'm on the screen")
+  expect find_on(screen, "><") == (column + 2 * 2, row)
+}
+
+test "q asks at the rules too, and n goes back to them, as far down as I had read" {
+  var sitting = Sitting.new(3, each((80, 24), (40, 12)))
+  rules = sitting.press("d?sssss")
+  expect rules.contains("bullfrog    9 turns")
+  expect sitting.press("q").contains("Give up this crossing?")
+  expect sitting.press("n") == rules
+}
+
+test "only y, n and Esc answer the question, and going back changes nothing" {
+  set_time_limit(120s)
+  var start = Sitting.new(3, (40, 12))
+  before = start.press("d" + each(Activity.all).keys)
+  app = start.app
+  question = start.press("q")
+  expect question.contains("Give up this crossing?")
+
+  for key in single_keys() {
+    var sitting = copy start
+    screen = sitting.press(key)
+    expect sitting.session.has_quit() == (key == "y")
+    if key == "n" or key == "\x1b" {
+      expect screen == before and sitting.app == app
+    } else if key != "y" {
+      expect screen == question and sitting.press("n") == before and sitting.app == app
+    }
+  }
+}
+
+test "I can read the whole question, whatever the terminal's size" (columns: Columns, rows: Rows) {
+  set_time_limit(120s)
+  size = each((Int(columns), Int(rows)), (20, 12))
+  var sitting = Sitting.new(3, size)
+  screen = sitting.press("d" + each("", "t", "?") + "q")
+  in_the_box = screen.lines().filter_map(line => line.split_text("│").get(1)).join(" ")
+  expect flowed(in_the_box) == " Give up this crossing? y quit n or esc go back "
+}
+
+test "before a night's first turn, q quits at once" {
+  // A refused step takes no turn, and r starts the night again once I'm caught.
+  var sitting = Sitting.new(3)
+  _ = sitting.press(each("", "?", "td", "a", "da".repeat(40) + "r") + "q")
+  expect sitting.session.has_quit()
+}
+
+test "once I'm caught or have escaped, q quits at once" {
+  (seed, ending) = each((u32(1), game.Status.escaped), (u32(3), game.Status.caught))
+  var sitting = Sitting.new(seed)
+  bot = Bot.new(sitting.app.game)
+  while sitting.app.game.status() == :playing {
+    _ = sitting.press(key_for(bot.choose(sitting.app.game)))
+  }
+
+  _ = sitting.press(each("q", "?q"))
+  expect sitting.app.game.status() == ending and sitting.session.has_quit()
 }

@@ -408,3 +408,36 @@ test "once I'm caught or have escaped, q quits at once" {
   _ = sitting.press(each("q", "?q"))
   expect sitting.app.game.status() == ending and sitting.session.has_quit()
 }
+
+test "a frog isn't put down at the gate, which would hide it" {
+  var sitting = Sitting.new(3)
+  refused = sitting.press("dfaf")
+  expect refused.contains("There's no room for a frog at the gate.") and refused.contains("turn 3")
+  expect sitting.app.game.chorus.carried()?.species == :peeper
+
+  screen = sitting.press("wfw")
+  (column, row) = find_on(screen, "╫╫") else panic("the gate is on the screen")
+  expect screen.contains("turn 6") and spot_text(screen, column, row - 1) == "p2"
+}
+
+test "a frog isn't put down on another, where the two would show as one" {
+  var sitting = Sitting.new(3)
+  refused = sitting.press("dfssaf")
+  expect refused.contains("Another frog is sitting here.") and refused.contains("turn 5")
+  expect sitting.app.game.chorus.carried()?.species == :peeper
+}
+
+test "a frog that would hop onto another lands where the kite lay" {
+  var sitting = Sitting.new(0)
+  screen = sitting.press("f" + "d".repeat(35) + "ssdww")
+  (column, row) = find_on(screen, "@◆") else panic("I hold the kite")
+  expect screen.contains("turn 41")
+  expect sitting.app.game.player.next(:south) == sitting.app.game.marsh.kite
+  expect spot_text(screen, column, row + 1) == "g5" and spot_text(screen, column, row + 2) == "B9"
+}
+
+// The two characters of the spot that starts at this column and row.
+fn spot_text(screen: Str, column: Int, row: Int) -> Text {
+  chars = screen.lines()[row].pad_end(column + 2).char_list()
+  "{chars[column]}{chars[column + 1]}"
+}

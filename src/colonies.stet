@@ -37,7 +37,8 @@ pub spec fn has_every_species(settled: [Frog]) -> Bool {
 pub fn settle(land: Marsh, edit rng: Rng) -> List<Frog> {
   claim has_every_species(result)
 
-  // The gate or the kite would hide a frog that sat there.
+  // The gate, the kite or another frog would hide a frog that sat there.
+  claim frogs.sit_apart(result)
   claim every frog in result {
     not frog.is_carried and frog.at != land.gate and frog.at != land.kite
   }
@@ -50,6 +51,7 @@ pub fn settle(land: Marsh, edit rng: Rng) -> List<Frog> {
 }
 
 fn scatter(land: Marsh, edit rng: Rng) -> List<Frog> {
+  claim frogs.sit_apart(result)
   claim every frog in result {
     not frog.is_carried and frog.at != land.gate and frog.at != land.kite
   }

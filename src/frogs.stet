@@ -74,6 +74,15 @@ pub fn Chorus.calls(self) -> List<Spot> {
 
 pub fn Chorus.carried(self) -> read Frog? { @frogs.first_where(frog => frog.is_carried) }
 
+// Of the frogs that aren't carried, no two share a spot.
+pub spec fn sit_apart(frogs: [Frog]) -> Bool {
+  every i, one in frogs {
+    every j, other in frogs {
+      if i != j and not one.is_carried and not other.is_carried { one.at != other.at }
+    }
+  }
+}
+
 pub spec fn is_nearest_beside(frogs: [Frog], index: Int, spot: Spot) -> Bool {
   0 <= index < frogs.size and spot.is_within(1, frogs[index].at) and every other in frogs {
     spot.squared_distance(frogs[index].at) <= spot.squared_distance(other.at)

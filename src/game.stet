@@ -57,6 +57,15 @@ pub type Game {
     }
   }
 
+  // A frog that isn't carried is never hidden by another, by the gate or by the lost kite.
+  claim frogs.sit_apart(@chorus.frogs)
+  claim every frog in @chorus.frogs {
+    frog.is_carried or (frog.at != @marsh.gate and (@has_kite or frog.at != @marsh.kite))
+  }
+
+  // The kite isn't at the gate, and the player can't stand on it and leave it lying.
+  claim @marsh.kite != @marsh.gate and (@has_kite or @player != @marsh.kite)
+
 // Wherever the player has got to, in any marsh, there's a dry way to the kite and home again.
 pub proof fn is_never_cut_off(game: Game) {
   spec marsh = game.marsh
@@ -89,8 +98,12 @@ pub fn Game.new(seed: u32) -> Game {
 }
 
 fn Game.at_dusk(marsh: Marsh, take chorus: Chorus, warden: Warden) -> Game {
-  proved require marsh.is_joined_up()
-  proved require every frog in chorus.frogs { not frog.is_carried }
+  proved require marsh.is_joined_up(), marsh.kite != marsh.gate
+  proved require frogs.sit_apart(chorus.frogs)
+  proved require every frog in chorus.frogs {
+    not frog.is_carried and frog.at != marsh.gate and frog.at != marsh.kite
+  }
+
   claim result.is_at_start()
   claim result.chorus.frogs.size == chorus.frogs.size
   claim every i, frog in chorus.frogs { result.chorus.frogs[i].species == frog.species }

@@ -20,9 +20,6 @@
   beside me and away again, as on the last turn of `ssdddddddwwww.` in marsh 571.
 - Does a frog call on the last of its undisturbed turns, or on the one after? Here it's the last, so
   a peeper shows `2`, `1` and `♪`.
-- May I leave a frog on the gate or on another frog? Here I may, and it sings as usual.
-  But the gate hides it, as after `dfafww` in marsh 3, and of two frogs on a spot only one shows,
-  which is the one that `f` lifts. Putting it down there could be refused.
 
 ## Rules that must always hold
 1. The warden never cheats. Where he goes depends only on the calls he heard or missed, and never on
@@ -35,6 +32,7 @@
 6. I'm caught only in the light of his lantern, and I win only by bringing the kite to the gate.
 7. I can always walk to the kite and back.
 8. No single key but Ctrl-C ends a crossing that's under way by quitting.
+9. A frog that I'm not carrying never shares a spot with another such frog, the gate or the lost kite.
 
 ## Other rules that a player would notice
 - A call fills the spots within 3 of its frog. Frogs within 3 of each other are neighbors, and the
@@ -51,7 +49,9 @@
   makes.
 - A pebble flies up to 12 spots, and its ripples disturb the frogs within 4 for 8 turns.
 - Picking a frog up or putting it down takes a turn, and disturbs any frog on your spot. You carry
-  one at a time, and it hops off as you take the kite.
+  one at a time.
+- Stepping onto the kite is never refused. The frog that you carry hops off where you last stood, or
+  where the kite lay if another frog sits there, and it feels that turn's footstep.
 - A key that's refused, aiming, reading the rules and being asked about quitting take no turn.
 - Going back from that question leaves the aim, the rules and the message just as they were. While it
   asks, every key but `y`, `n`, Esc and Ctrl-C does nothing, even `q` and Ctrl-Z.

@@ -17,7 +17,7 @@ you, and the up and down keys scroll the rules.
 |-|-|
 | arrows, `wasd` or `hjkl` | Creep one step. You can't cross water. |
 | space or `.` | Wait a turn. |
-| `f` | Pick up a frog beside you, or put it down. |
+| `f` | Pick up a frog beside you, or put it down. There's no room for it at the gate or on another frog. |
 | `t` | Aim one of your three pebbles. `t` or Enter throws it, and Esc keeps it. |
 | `r`, `n` | Once the night is over, try the same marsh again, or the next one. |
 | `?` | Read the rules. |
@@ -59,6 +59,9 @@ line below.
 - A frog that you carry is where you are, and every other frog stays put. You carry at most one, and
   none with the kite. You pick up the nearest one beside you, and keep it until you put it down or
   take the kite.
+- A frog that you aren't carrying never shares a spot with another such frog, the gate or the lost
+  kite. You can put one down anywhere but on the gate or another frog. When you take the kite, it
+  hops off where you last stood, or where the kite lay if there's no room for it there.
 - A throw uses one of your three pebbles. Its ripples disturb the frogs within 4 for exactly 8 turns,
   whatever else you throw.
 

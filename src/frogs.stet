@@ -74,6 +74,10 @@ pub fn Chorus.calls(self) -> List<Spot> {
 
 pub fn Chorus.carried(self) -> read Frog? { @frogs.first_where(frog => frog.is_carried) }
 
+pub fn Chorus.has_sitter_at(self, spot: Spot) -> Bool {
+  @frogs.any(frog => not frog.is_carried and frog.at == spot)
+}
+
 // Of the frogs that aren't carried, no two share a spot.
 pub spec fn sit_apart(frogs: [Frog]) -> Bool {
   every i, one in frogs {

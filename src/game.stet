@@ -29,6 +29,8 @@ pub table Refusal | message: Str {
   hands_full      | "You can carry only one frog."
   holding_kite    | "The kite takes both hands."
   hands_empty     | "You aren't carrying a frog."
+  at_gate         | "There's no room for a frog at the gate."
+  spot_taken      | "Another frog is sitting here."
 }
 
 // Where a pebble landed, and how many turns it has disturbed the frogs for.
@@ -134,8 +136,13 @@ spec fn Game.allows(self, action: Action) -> Bool {
     :pick_up => not @has_kite
       and not is_carrying
       and any frog in @chorus.frogs { @player.is_within(1, frog.at) }
-    :put_down => is_carrying
+    :put_down => is_carrying and has_room(@chorus.frogs, @marsh.gate, @player)
   }
+}
+
+// Whether a frog that was left on this spot would show.
+spec fn has_room(chorus: [Frog], gate: Spot, spot: Spot) -> Bool {
+  spot != gate and every frog in chorus { frog.is_carried or frog.at != spot }
 }
 
 // So the player can follow any dry way, for as long as the night lasts.
@@ -173,16 +180,21 @@ spec fn ripples_spread(before: [Ripple], after: [Ripple], action: Action) -> Boo
 }
 
 // A frog that isn't carried stays put, and only picking up, putting down or the kite changes which
-// one is.
+// one is. One that's let go of stays where the player was, unless there's no room for it there,
+// and then it lands where the kite lay.
 spec fn frogs_stay_put(
   before: [Frog],
   after: [Frog],
   action: Action,
   player: Spot,
   has_kite: Bool,
+  marsh: Marsh,
 ) -> Bool {
   after.size == before.size
-    and every i, frog in after { frog.is_carried or frog.at == before[i].at }
+    and every i, frog in after {
+      is_crowded_out = before[i].is_carried and not has_room(before, marsh.gate, before[i].at)
+      frog.is_carried or frog.at == if is_crowded_out { marsh.kite } else { before[i].at }
+    }
     and match action {
       :pick_up => any i, frog in after {
         frog.is_carried and frogs.is_nearest_beside(before, i, player)
@@ -218,7 +230,7 @@ pub fn Game.play(edit self, action: Action) {
   }
 
   claim if succeeds {
-    frogs_stay_put((old @chorus).frogs, @chorus.frogs, action, @player, @has_kite)
+    frogs_stay_put((old @chorus).frogs, @chorus.frogs, action, @player, @has_kite, @marsh)
   }
 
   claim if succeeds { frogs.take_turns((old @chorus).frogs, @chorus.frogs) }
@@ -244,7 +256,7 @@ pub fn Game.play(edit self, action: Action) {
 // The player's part of a turn, before anything has heard it.
 fn Game.act(edit self, action: Action) {
   claim if succeeds {
-    frogs_stay_put((old @chorus).frogs, @chorus.frogs, action, @player, @has_kite)
+    frogs_stay_put((old @chorus).frogs, @chorus.frogs, action, @player, @has_kite, @marsh)
   }
 
   claim @chorus.frogs.size == (old @chorus).frogs.size
@@ -299,14 +311,15 @@ fn Game.walk(edit self, direction: Direction) {
   next = @player.next(direction) else fail Refusal.fence
   if not @marsh.is_dry(next) { fail Refusal.deep_water }
 
-  @player = next
   if next == @marsh.kite and not @has_kite {
-    @has_kite = true
-
-    // The kite takes both hands, so a singer hops off where the player last stood.
+    // The kite takes both hands, so a singer hops off where the player last stood, or if there's no
+    // room there, where the kite lay.
+    if @put_down_refusal() is not none { @chorus.carry_to(next) }
     @chorus.set_down()
+    @has_kite = true
   }
 
+  @player = next
   @chorus.carry_to(next)
 }
 
@@ -332,8 +345,14 @@ fn Game.pick_up(edit self) {
   @chorus.carry_to(@player)
 }
 
+fn Game.put_down_refusal(self) -> Refusal? {
+  if @chorus.carried() is none { return :hands_empty }
+  if @player == @marsh.gate { return :at_gate }
+  if @chorus.has_sitter_at(@player) { :spot_taken } else { none }
+}
+
 fn Game.put_down(edit self) {
-  if @chorus.carried() is none { fail Refusal.hands_empty }
+  if @put_down_refusal() is some(refusal) { fail refusal }
 
   @chorus.set_down()
 }

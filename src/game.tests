@@ -239,3 +239,39 @@ test "the kite takes both hands" {
   expect game.chorus.frogs[0].at == at(2, 9) and game.chorus.frogs[0].hush == 2
   expect game.play(:pick_up) fails :holding_kite
 }
+
+test "there's no room for a frog at the gate or on another, and trying costs nothing" {
+  var game =
+    field([Frog { species: :peeper, at: at(0, 10) }, Frog { species: :bullfrog, at: at(1, 10) }])
+  game.play(:pick_up)
+  at_gate = game
+  expect game.play(:put_down) fails :at_gate
+  expect game == at_gate
+
+  game.play(:walk(:east))
+  game.play(:walk(:south))
+  on_bullfrog = game
+  expect game.play(:put_down) fails :spot_taken
+  expect game == on_bullfrog
+
+  // The spot that I took it from is free.
+  game.play(:walk(:west))
+  game.play(:put_down)
+  expect game.chorus.frogs.map(frog => frog.at) == [at(0, 10), at(1, 10)]
+}
+
+test "if another frog sits where I last stood, mine lands where the kite lay, and is hushed" {
+  var game =
+    field([Frog { species: :peeper, at: at(1, 9) }, Frog { species: :bullfrog, at: at(2, 9) }])
+  game.play(:pick_up)
+  game.repeat(2, :walk(:east))
+  expect game.chorus.frogs[0].hush == 0
+
+  game.play(:walk(:east))
+  expect game.has_kite and game.chorus.carried() is none
+  expect game.chorus.frogs.map(frog => (frog.at, frog.hush)) == [(at(3, 9), 2), (at(2, 9), 9)]
+
+  // I can walk back over the bullfrog with no frog in my hands.
+  game.repeat(3, :walk(:west))
+  expect game.status() == :escaped
+}

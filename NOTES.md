@@ -1,25 +1,7 @@
 # Notes
 
 ## Open questions about the spec
-- Frogs call in their neighbors' pauses, and also resume after an exact number of turns. What if two
-  neighbors are due back on the same turn? Here the exact count wins, and both call. That's the only
-  time that neighbors overlap.
-- Does someone who stands still keep frogs quiet? Here only footsteps do, since otherwise waiting
-  could never fill your gap.
-- Frogs stop when someone comes close, so how can a carried one sing? Here it doesn't feel
-  footsteps, the player's or the warden's. Handling it or a splash still hushes it.
-- How does the warden avoid chasing the silence that he makes himself? Here he blames his boots for a
-  pause of up to 3 turns near them. He can't tell who caused it, so that can excuse a gap of mine,
-  or a carried frog's, before it has grown long enough for rule 5. It isn't rare: a player who just
-  runs has their own spot excused in about a third of marshes, as on turn 8 of `dddddddd` in marsh
-  206.
-- Should he ever hunt a silence of his own making? Here he very rarely does, when frogs that he hushed
-  come back and crowd a neighbor into a pause of 4 turns, just before his boots hush it too. Keep still
-  in marsh 82543, and he does on turn 618. Blaming his boots for longer would excuse more of my gaps.
-- Should he catch me in mid-stride? Here only the end of a turn counts, so a hunting warden can step
-  beside me and away again, as on the last turn of `ssdddddddwwww.` in marsh 571.
-- Does a frog call on the last of its undisturbed turns, or on the one after? Here it's the last, so
-  a peeper shows `2`, `1` and `♪`.
+None.
 
 ## Rules that must always hold
 1. The warden never cheats. Where he goes depends only on the calls he heard or missed, and never on
@@ -37,6 +19,11 @@
 ## Other rules that a player would notice
 - A call fills the spots within 3 of its frog. Frogs within 3 of each other are neighbors, and the
   one that has waited longest calls first. A frog takes a breath for a turn after each call.
+- Neighbors that are due back on the same turn both call. That's the only time that they overlap.
+- A frog calls on its last undisturbed turn, so a peeper shows `2`, `1` and `♪`.
+- Standing still disturbs nothing.
+- A frog that you carry feels no footsteps, yours or the warden's. Handling it or a splash still
+  hushes it.
 - A spot is marked `·` from its fourth quiet turn, which is longer than the chorus's usual pauses.
   That and `×` show only on dry spots that the warden is listening for. Water just changes color.
 - The warden favors silences that are near and fresh, and would walk 2 more steps for one that's a
@@ -44,14 +31,22 @@
 - He stops listening for a spot once his lantern has been over it, or if he steps within 3 of where
   its last call came from before it has had 4 quiet turns. He listens again after the next call
   there. So his wake is a hiding place.
+- He blames his boots for such a short pause whoever caused it, so that can excuse a gap of yours, or
+  a carried frog's, as on turn 8 of `dddddddd` in marsh 206.
+- Very rarely he hunts a silence of his own making, when frogs that he hushed come back and crowd a
+  neighbor into a pause of 4 turns, just before his boots hush it too. Keep still in marsh 82543,
+  and he does on turn 618.
+- Only the end of a turn counts for being caught, so a hunting warden can step beside you and away
+  again, as on the last turn of `ssdddddddwwww.` in marsh 571.
 - With nothing to hunt, he strolls a step a turn toward one of the calls that he's hearing.
 - He and his lantern's `::` are shown only within 9 spots. Farther off, there's just the hole that he
   makes.
 - A pebble flies up to 12 spots, and its ripples disturb the frogs within 4 for 8 turns.
 - Picking a frog up or putting it down takes a turn, and disturbs any frog on your spot. You carry
   one at a time.
-- Stepping onto the kite is never refused. The frog that you carry hops off where you last stood, or
-  where the kite lay if another frog sits there, and it feels that turn's footstep.
+- The kite takes both hands, and stepping onto it is never refused. The frog that you carry hops off
+  where you last stood, or where the kite lay if another frog sits there, and it feels that turn's
+  footstep.
 - A key that's refused, aiming, reading the rules and being asked about quitting take no turn.
 - Going back from that question leaves the aim, the rules and the message just as they were. While it
   asks, every key but `y`, `n`, Esc and Ctrl-C does nothing, even `q` and Ctrl-Z.
@@ -59,4 +54,4 @@
 - Waiting or pressing `f` while aiming puts the pebble away, and then acts as usual.
 - While you stand where the kite lay, its message shows in place of the warning that he's hunting.
 - A narrow terminal leaves out the title, the legend and most of the keys. `?` shows the rules.
-- Reeds are only scenery, and frogs don't block the way.
+- Reeds are only scenery, and frogs don't block the way, even while you carry one.

@@ -80,6 +80,8 @@ line below.
 
 - The screen and the keys. Every spot that's drawn is compared with a plain model through six nights,
   and each direction key is checked against where you or your aim move on the screen.
+- The question that `q` asks. Each key is tried in mid-crossing and at the question, and going back
+  has to leave the screen as it was.
 - That no words are cut off on a terminal of 20 by 12 or more, and that nothing in the marsh gets
   the color of its background on one with 16 or 256 colors.
 - The numbers that the proofs take from the code: each species' count, how far a footstep is felt,

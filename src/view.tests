@@ -243,6 +243,7 @@ test "a terminal of any size shows how the night stands, and what I can do next"
     ("", "@", "? help q quit"),
     ("f", "@", "? help q quit"),
     ("sf", "@", "? help q quit"),
+    ("sfwf", "@", "? help q quit"),  // There's no room for a frog at the gate.
     ("dadadada", "@", "? help q quit"),
     ("ttt", "><", "arrows aim t throw esc cancel"),
     ("da".repeat(40), "@", "r try this marsh again n next marsh q quit"),

@@ -4,19 +4,38 @@
 None.
 
 ## Rules that must always hold
-1. The warden never cheats. Where he goes depends only on the calls he heard or missed, and never on
-   where I really am.
+These hold on all five nights, with that night's numbers.
+
+1. The warden and his apprentice never cheat. Where they go depends only on the calls they heard or
+   missed, and never on where I really am.
 2. A frog that's disturbed needs exactly its species' number of undisturbed turns. It calls on the
    last of them, and not before.
-3. The warden's footsteps hush frogs just as mine do.
+3. Either man's footsteps hush frogs just as mine do.
 4. Frogs take turns: one that's singing doesn't call over a neighbor, and doesn't waste a pause.
-5. The warden hurries only toward a patch that has been quiet too long, and he never ignores them.
-6. I'm caught only in the light of his lantern, and I win only by bringing the kite to the gate.
+5. A man hurries only toward a patch that has been quiet too long, and he never ignores those that
+   fall to him. Each falls to whoever is fewer steps from it, and to the warden on a tie.
+6. I'm caught only in the light of a lantern, and I win only by bringing the kite to the gate.
 7. I can always walk to the kite and back.
-8. No single key but Ctrl-C ends a crossing that's under way by quitting.
+8. No single key but Ctrl-C ends a crossing or a week that's under way by quitting.
 9. A frog that I'm not carrying never shares a spot with another such frog, the gate or the lost kite.
+10. Within a week, only an escape moves me on a night, and only a catch changes my chances. Each
+    crossing counts exactly once, and a night's stars never change once it's won.
 
 ## Other rules that a player would notice
+What's said of the warden goes for his apprentice too.
+
+- A spot is too quiet after 7 turns on nights 1 and 3, and after 6 on the others. The apprentice is
+  out from night 3. Lanterns reach 1, and on night 5 they reach 2: five by five without the corners.
+- Night K of week N is in marsh 5N + K − 1, which has the same land and frogs on every night. Week and
+  marsh numbers wrap from 4294967295 to 0.
+- The apprentice sets out from 8 spots west of the warden's post, and picks his own strolls. A silence
+  that either man searches or blames on his boots is dropped by both. `W` shows if they share a spot.
+- I leave a track for each turn, even the last, that ends with a too-quiet spot within 4 of me, wet or
+  dry, whoever caused it. An escape earns 3 stars for up to 15 tracks, 2 for up to 30, and otherwise 1.
+- A catch costs its chance at once, and an escape is won at once. The heading and the rules stay with
+  the night that's in view until Enter brings up the card, where `?` gives the coming night's rules.
+- `r` and `n` work in a week only on its last card, and skip the rules page. `q` quits at once from
+  the moment of the fifth escape or the third catch.
 - A call fills the spots within 3 of its frog. Frogs within 3 of each other are neighbors, and the
   one that has waited longest calls first. A frog takes a breath for a turn after each call.
 - Neighbors that are due back on the same turn both call. That's the only time that they overlap.

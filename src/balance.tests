@@ -44,7 +44,7 @@ fn best_step(night: Game, route: Map<Spot, Int>) -> Action {
   }
 
   (action, _) = options.min_by(((_, spot)) => {
-    route[spot] + 2 * max(20 - spot.squared_distance(night.warden.at), 0)
+    route[spot] + 2 * max(20 - spot.squared_distance(night.watch.warden.at), 0)
   }) else panic("waiting is always an option")
 
   action
@@ -77,7 +77,7 @@ pub fn Bot.new(night: Game, tricks: Tricks = Tricks { waits: true, carries: true
 }
 
 pub fn Bot.choose(self, night: Game) -> Action {
-  if not night.warden.at.is_within(5, night.player) {
+  if not night.watch.warden.at.is_within(5, night.player) {
     if @tricks.carries and not night.has_kite and can_pick_up_peeper(night) { return :pick_up }
     if @tricks.waits and should_wait(night) { return :wait }
   }
@@ -92,7 +92,7 @@ fn play_marshes(tricks: Tricks) -> Record {
     bot = Bot.new(night, tricks)
     while night.status() == :playing and night.turns < max_turns {
       night.play(bot.choose(night))
-      if night.warden.is_hunting() { record.hunted_turns += 1 }
+      if night.watch.warden.is_hunting() { record.hunted_turns += 1 }
     }
 
     record.turns += night.turns
@@ -127,7 +127,7 @@ test "a pebble among timid frogs usually brings the warden there" {
     throws += 1
     while night.turns < 20 and night.status() == :playing {
       night.play(:wait)
-      if night.warden.at.is_within(frogs.splash_radius, target) {
+      if night.watch.warden.at.is_within(frogs.splash_radius, target) {
         visits += 1
         break
       }

@@ -4,7 +4,7 @@ import ./colonies
 import ./frogs { Chorus, Frog, Noise }
 import ./grid { Direction, Spot }
 import ./marsh as land { Marsh }
-import ./warden as keeper { Warden }
+import ./warden { Man, Watch }
 
 // The frogs have been singing for this many turns when the player arrives.
 const dusk_turns = 8
@@ -39,7 +39,7 @@ pub data Ripple { at: Spot, age: Size = 0 }
 pub type Game {
   pub readonly marsh: Marsh,
   pub readonly chorus: Chorus,
-  pub readonly warden: Warden,
+  pub readonly watch: Watch,
   pub readonly player: Spot,
   pub readonly has_kite: Bool = false,
   pub readonly pebbles: Size = starting_pebbles,
@@ -89,17 +89,17 @@ pub fn Game.new(seed: u32) -> Game {
   claim result.is_at_start(), colonies.has_every_species(result.chorus.frogs)
 
   // He sets out from the same post in every marsh, wherever the player will come in.
-  claim before Game.at_dusk(_, _, warden) {
-    warden.at == warden_post and warden.errand == :stroll(warden_post)
+  claim before Game.at_dusk(_, _, watch) {
+    watch.warden.at == warden_post and watch.warden.errand == :stroll(warden_post)
   }
 
   var rng = random.new(seed)
   marsh = land.generate(edit rng)
   chorus = Chorus.new(colonies.settle(marsh, edit rng))
-  Game.at_dusk(marsh, chorus, Warden.new(warden_post, rng.next()))
+  Game.at_dusk(marsh, chorus, Watch.new(Man.new(warden_post, rng.next())))
 }
 
-fn Game.at_dusk(marsh: Marsh, take chorus: Chorus, warden: Warden) -> Game {
+fn Game.at_dusk(marsh: Marsh, take chorus: Chorus, watch: Watch) -> Game {
   proved require marsh.is_joined_up(), marsh.kite != marsh.gate
   proved require frogs.sit_apart(chorus.frogs)
   proved require every frog in chorus.frogs {
@@ -110,7 +110,7 @@ fn Game.at_dusk(marsh: Marsh, take chorus: Chorus, warden: Warden) -> Game {
   claim result.chorus.frogs.size == chorus.frogs.size
   claim every i, frog in chorus.frogs { result.chorus.frogs[i].species == frog.species }
 
-  var game = Game { marsh, chorus, warden, player: marsh.gate }
+  var game = Game { marsh, chorus, watch, player: marsh.gate }
   for _ in 0..dusk_turns { game.stir([]) }
   game
 }
@@ -119,11 +119,11 @@ pub fn Game.status(self) -> Status {
   claim (result == :escaped) == (@has_kite and @player == @marsh.gate)
   claim (result == :caught)
     == (result != :escaped
-      and (@player.x - @warden.at.x).abs() <= 1
-      and (@player.y - @warden.at.y).abs() <= 1)
+      and (@player.x - @watch.warden.at.x).abs() <= 1
+      and (@player.y - @watch.warden.at.y).abs() <= 1)
 
   if @has_kite and @player == @marsh.gate { return :escaped }
-  if @warden.lights(@player) { :caught } else { :playing }
+  if @watch.lights(@player) { :caught } else { :playing }
 }
 
 // What the player may do. Nothing else is accepted, and none of this is refused.
@@ -154,9 +154,9 @@ pub proof fn can_take_any_dry_step(game: Game, to: Spot) {
 }
 
 // Whether a foot, the player's or the warden's, falls near this spot in a turn.
-spec fn has_footstep_near(spot: Spot, action: Action, player: Spot, warden: Warden) -> Bool {
+spec fn has_footstep_near(spot: Spot, action: Action, player: Spot, watch: Watch) -> Bool {
   (action is :walk(_) and player.is_within(frogs.footstep_radius, spot))
-    or any step in warden.footsteps() { step.is_within(frogs.footstep_radius, spot) }
+    or any step in watch.footsteps() { step.is_within(frogs.footstep_radius, spot) }
 }
 
 // Whether a pebble disturbs this spot in a turn, going by the ripples from before that turn.
@@ -212,7 +212,7 @@ pub fn Game.play(edit self, action: Action) {
   claim if succeeds { @turns == old @turns + 1 }
 
   // The warden's next state comes from his last one and this turn's calls, and from nothing else.
-  claim if succeeds { @warden == (old @warden).after_turn(@chorus.calls()) }
+  claim if succeeds { @watch == (old @watch).after_turn(@chorus.calls()) }
 
   // Every frog keeps its count, and these are the only things that disturb one.
   claim @chorus.frogs.size == (old @chorus).frogs.size
@@ -222,7 +222,7 @@ pub fn Game.play(edit self, action: Action) {
         and frogs.keeps_count(
           (old @chorus).frogs[i],
           frog,
-          (not frog.is_carried and has_footstep_near(frog.at, action, @player, old @warden))
+          (not frog.is_carried and has_footstep_near(frog.at, action, @player, old @watch))
             or has_splash_near(frog.at, action, old @ripples)
             or (action is :pick_up | :put_down and frog.at == @player),
         )
@@ -293,7 +293,7 @@ fn Game.stir(edit self, noises: [Noise]) {
         before,
         @chorus.frogs[i],
         noises.any(noise => before.feels(noise))
-          or (not before.is_carried and has_footstep_near(before.at, :wait, @player, old @warden))
+          or (not before.is_carried and has_footstep_near(before.at, :wait, @player, old @watch))
           or has_splash_near(before.at, :wait, old @ripples),
       )
   }
@@ -302,9 +302,9 @@ fn Game.stir(edit self, noises: [Noise]) {
   for edit ripple in @ripples { ripple.age += 1 }
 
   splashes = @ripples.map(ripple => Noise.splash(ripple.at))
-  footsteps = @warden.footsteps().map(step => Noise.footstep(step))
+  footsteps = @watch.footsteps().map(step => Noise.footstep(step))
   @chorus.advance(noises + splashes + footsteps)
-  @warden = @warden.after_turn(@chorus.calls())
+  @watch = @watch.after_turn(@chorus.calls())
 }
 
 fn Game.walk(edit self, direction: Direction) {

@@ -5,7 +5,7 @@ fn at(x: grid.Column, y: grid.Row) -> Spot { Spot { x, y } }
 fn field(singers: List<Frog> = [], post: Spot = at(38, 0)) -> Game {
   var marsh = Marsh { terrain: [land.Terrain.mud; grid.area], gate: at(0, 9), kite: at(3, 9) }
   marsh.terrain[at(0, 8).index()] = :water
-  Game.at_dusk(marsh, Chorus.new(singers), Warden.new(post, 1))
+  Game.at_dusk(marsh, Chorus.new(singers), Watch.new(Man.new(post, 1)))
 }
 
 fn Game.repeat(edit self, times: Int, action: Action) {
@@ -46,11 +46,11 @@ test "my footsteps hush a frog, and it resumes while I stand beside it" {
 
 test "the warden's footsteps hush a frog at the same distance, and for as long" {
   var game = field([Frog { species: :green_frog, at: at(20, 9) }], post: at(38, 9))
-  while game.warden.at != at(24, 9) { game.play(:wait) }
+  while game.watch.warden.at != at(24, 9) { game.play(:wait) }
   expect game.chorus.frogs[0].hush == 0
 
   game.repeat(4, :wait)
-  expect game.warden.at == at(20, 9)
+  expect game.watch.warden.at == at(20, 9)
   for _ in 0..5 {
     expect game.chorus.calls().is_empty()
     game.play(:wait)
@@ -63,7 +63,7 @@ test "he's blind to me two steps away, and catches me beside him" {
   var game = field(post: at(4, 10))
   game.repeat(2, :walk(:east))
   game.repeat(20, :wait)
-  expect game.status() == :playing and game.warden.at == at(4, 10)
+  expect game.status() == :playing and game.watch.warden.at == at(4, 10)
 
   game.play(:walk(:east))
   expect game.status() == :caught
@@ -74,9 +74,9 @@ test "he finds me by the hole that I make" {
   var game = field([Frog { species: :bullfrog, at: at(2, 9) }], post: at(20, 9))
   game.play(:walk(:east))
   game.repeat(6, :wait)
-  expect game.warden.is_hunting()
+  expect game.watch.warden.is_hunting()
 
-  while game.status() == :playing and game.warden.is_hunting() { game.play(:wait) }
+  while game.status() == :playing and game.watch.warden.is_hunting() { game.play(:wait) }
   expect game.status() == :caught
 }
 
@@ -86,7 +86,7 @@ test "a bold frog fills the gap that a timid one leaves" {
   game.play(:walk(:east))
   for _ in 0..12 {
     game.play(:wait)
-    expect not game.warden.is_hunting()
+    expect not game.watch.warden.is_hunting()
   }
 }
 
@@ -95,7 +95,7 @@ test "he doesn't hunt in the first 60 turns if I keep still" (seed: u32) {
   expect game.status() == :playing
   while game.status() == :playing and game.turns < 60 {
     game.play(:wait)
-    expect not game.warden.is_hunting()
+    expect not game.watch.warden.is_hunting()
   }
 }
 
@@ -105,7 +105,7 @@ test "very rarely he hunts a silence of his own making, and soon gives it up" {
   var game = Game.new(82_543), hunts = List<Int>()
   while game.turns < 630 {
     game.play(:wait)
-    if game.warden.is_hunting() { hunts.push(game.turns) }
+    if game.watch.warden.is_hunting() { hunts.push(game.turns) }
   }
 
   expect hunts == [618, 619]
@@ -117,16 +117,16 @@ test "wherever I stand, he goes the same way" (seed: u32, hiding_place: Spot) {
   while game.status() == :playing and twin.status() == :playing and game.turns < 20 {
     game.play(:wait)
     twin.play(:wait)
-    expect game.warden == twin.warden
+    expect game.watch == twin.watch
   }
 }
 
 test "before I arrive, he goes the same way wherever the gate is" (seed: u32, gate: Spot) {
   game = Game.new(seed)
   open_ground = Marsh { ..field().marsh, terrain: [land.Terrain.mud; grid.area] }
-  one = Game.at_dusk(open_ground, game.chorus, game.warden)
-  other = Game.at_dusk(Marsh { ..open_ground, gate }, game.chorus, game.warden)
-  expect one.warden == other.warden and one.warden != game.warden
+  one = Game.at_dusk(open_ground, game.chorus, game.watch)
+  other = Game.at_dusk(Marsh { ..open_ground, gate }, game.chorus, game.watch)
+  expect one.watch == other.watch and one.watch != game.watch
 }
 
 test "a pebble disturbs a frog for eight turns, and then its own count begins" {
@@ -162,7 +162,7 @@ test "a pebble's false silence draws the warden" {
   var game = field([Frog { species: :bullfrog, at: pool }])
   game.play(:throw(pool))
   game.repeat(6, :wait)
-  expect game.warden.errand is :hunt(spot) and spot.is_within(3, pool)
+  expect game.watch.warden.errand is :hunt(spot) and spot.is_within(3, pool)
 }
 
 test "I have three pebbles, and can throw twelve spots" {
@@ -227,8 +227,8 @@ test "a singer covers a hole that would have drawn the warden" {
     game.play(:walk(:west))
   }
 
-  quiet_turns = game.warden.quiet_turns(game.player) else panic("he's listening for it")
-  expect (quiet_turns < keeper.patience) == is_carrying
+  quiet_turns = game.watch.quiet_turns(game.player) else panic("he's listening for it")
+  expect (quiet_turns < warden.patience) == is_carrying
 }
 
 test "the kite takes both hands" {

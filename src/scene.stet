@@ -62,15 +62,17 @@ fn origin(room: Size, length: Size, focus: Size) -> Int {
   if room >= length { (room - length) / 2 } else { (room / 2 - focus).clamp(room - length, 0) }
 }
 
-pub fn can_see_warden(game: Game) -> Bool { game.player.is_within(sight_radius, game.warden.at) }
+pub fn can_see_warden(game: Game) -> Bool {
+  game.player.is_within(sight_radius, game.watch.warden.at)
+}
 
-fn is_lit(game: Game, spot: Spot) -> Bool { can_see_warden(game) and game.warden.lights(spot) }
+fn is_lit(game: Game, spot: Spot) -> Bool { can_see_warden(game) and game.watch.lights(spot) }
 
 // Song lights the marsh, so a hole in the chorus is a hole in the light.
 fn glow_at(game: Game, spot: Spot) -> Color {
   if is_lit(game, spot) { return :rgb(112, 86, 24) }
 
-  quiet_turns = game.warden.quiet_turns(spot) else return night
+  quiet_turns = game.watch.quiet_turns(spot) else return night
   if quiet_turns >= warden.patience { return :rgb(62, 12, 16) }
   if quiet_turns >= warning_turns { return :rgb(30, 20, 8) }
 
@@ -82,8 +84,8 @@ fn glow_at(game: Game, spot: Spot) -> Color {
 
 fn figure_at(game: Game, spot: Spot) -> Tile? {
   if spot == game.player { return player_tile(game) }
-  if spot == game.warden.at and can_see_warden(game) {
-    text = if game.warden.is_hunting() { "W!" } else { "W " }
+  if spot == game.watch.warden.at and can_see_warden(game) {
+    text = if game.watch.warden.is_hunting() { "W!" } else { "W " }
     return Tile { text, color: lantern_color, bold: true }
   }
 
@@ -127,7 +129,7 @@ fn ground_at(game: Game, spot: Spot) -> Tile {
 
   if game.marsh.is_dry(spot) {
     if is_lit(game, spot) { return Tile { text: "::", color: lantern_color } }
-    if game.warden.quiet_turns(spot) is some(turns) {
+    if game.watch.quiet_turns(spot) is some(turns) {
       if turns >= warden.patience { return Tile { text: "× ", color: alarm_color } }
       if turns >= warning_turns { return Tile { text: "· ", color: warning_color } }
     }

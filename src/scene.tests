@@ -15,12 +15,12 @@ fn squared_distance(one: Spot, other: Spot) -> Int {
 // To the nearest whole spot.
 fn distance(one: Spot, other: Spot) -> Int { ((4 * squared_distance(one, other)).isqrt() + 1) / 2 }
 
-fn shows_warden(game: Game) -> Bool { distance(game.player, game.warden.at) <= 9 }
+fn shows_warden(game: Game) -> Bool { distance(game.player, game.watch.warden.at) <= 9 }
 
 fn expected_glow(game: Game, spot: Spot) -> Glow {
-  if shows_warden(game) and distance(game.warden.at, spot) <= 1 { return :lamplight }
+  if shows_warden(game) and distance(game.watch.warden.at, spot) <= 1 { return :lamplight }
 
-  turns = game.warden.quiet_turns(spot) else return :dark
+  turns = game.watch.quiet_turns(spot) else return :dark
   if turns >= 7 { :red } else if turns >= 4 { :amber } else { :song }
 }
 
@@ -37,8 +37,8 @@ fn expected_text(game: Game, spot: Spot) -> Text {
     return if game.has_kite { "@◆" } else { "@ " }
   }
 
-  if spot == game.warden.at and shows_warden(game) {
-    return if game.warden.errand is :hunt(_) { "W!" } else { "W " }
+  if spot == game.watch.warden.at and shows_warden(game) {
+    return if game.watch.warden.errand is :hunt(_) { "W!" } else { "W " }
   }
 
   if spot == game.marsh.kite and not game.has_kite { return "◆~" }
@@ -103,7 +103,7 @@ test "every spot shows what's there, on every turn of some whole nights" {
     bot = Bot.new(game)
     while game.status() == :playing and game.turns < 200 {
       game.play(if game.turns is 30 | 33 { :throw(game.player) } else { bot.choose(game) })
-      squared_distances.add(squared_distance(game.player, game.warden.at))
+      squared_distances.add(squared_distance(game.player, game.watch.warden.at))
       for index, look in read_marsh(game) {
         spot = grid.spots[index]
         expect look == Look { text: expected_text(game, spot), glow: expected_glow(game, spot) }

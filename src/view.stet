@@ -168,7 +168,7 @@ fn advice(night: Game) -> Run {
     return bold("The kite! It takes both hands. Now get back to the gate.", scene.kite_color)
   }
 
-  if night.warden.is_hunting() {
+  if night.watch.warden.is_hunting() {
     return plain("Too quiet! The warden is striding toward a silence.", scene.alarm_color)
   }
 

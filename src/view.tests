@@ -184,7 +184,7 @@ test "all through a night, the keys play the game and the messages say how it st
     is_at_kite = night.player == night.marsh.kite
     expect screen.contains("The kite!") == is_at_kite
     expect screen.contains("Too quiet!")
-      == (night.status() == :playing and night.warden.is_hunting() and not is_at_kite)
+      == (night.status() == :playing and night.watch.warden.is_hunting() and not is_at_kite)
 
     expect not (night.has_kite and screen.contains("Fetch your kite"))
     expect type_keys(edit app, "", (30, 9)).contains("@")

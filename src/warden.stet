@@ -25,22 +25,27 @@ pub type Errand =
   | stroll(Spot)  // toward a call that he heard
   | hunt(Spot)    // toward a spot that has been quiet too long
 
-pub type Warden {
+pub type Man {
   pub readonly at: Spot,
   pub readonly errand: Errand,
-  // One for each spot. It's none where he isn't expecting a call.
-  memories: [Memory?; grid.area],
   // Seeds his choice of the next call to stroll toward.
   whim: u64,
 }
 
-pub fn Warden.new(at: Spot, whim: u64) -> Warden {
-  Warden { at, errand: :stroll(at), memories: [none; grid.area], whim }
+// Who's out in the marsh, and what has been heard there.
+pub type Watch {
+  pub readonly warden: Man,
+  // One for each spot. It's none where no call is expected.
+  memories: [Memory?; grid.area],
 }
 
-pub fn Warden.is_hunting(self) -> Bool { @errand is :hunt(_) }
+pub fn Man.new(at: Spot, whim: u64) -> Man { Man { at, errand: :stroll(at), whim } }
 
-pub fn Warden.goal(self) -> Spot {
+pub fn Watch.new(warden: Man) -> Watch { Watch { warden, memories: [none; grid.area] } }
+
+pub fn Man.is_hunting(self) -> Bool { @errand is :hunt(_) }
+
+pub fn Man.goal(self) -> Spot {
   claim @errand == :stroll(result) or @errand == :hunt(result)
 
   match @errand {
@@ -48,13 +53,13 @@ pub fn Warden.goal(self) -> Spot {
   }
 }
 
-pub fn Warden.lights(self, spot: Spot) -> Bool { @at.is_within(lantern_radius, spot) }
+pub fn Watch.lights(self, spot: Spot) -> Bool { @warden.at.is_within(lantern_radius, spot) }
 
 // How long he has been waiting for a call at this spot, or none if he isn't.
-pub fn Warden.quiet_turns(self, spot: Spot) -> Size? { @memories[spot.index()]?.quiet_turns }
+pub fn Watch.quiet_turns(self, spot: Spot) -> Size? { @memories[spot.index()]?.quiet_turns }
 
 // Where his feet will fall in the coming turn. He has waders, so water doesn't stop him.
-pub fn Warden.footsteps(self) -> List<Spot> {
+pub fn Man.footsteps(self) -> List<Spot> {
   // He walks straight for his goal, and no move of his is without its footstep.
   claim result.size == match @errand {
     :hunt(goal) => min(@at.steps_to(goal), 2)
@@ -76,14 +81,16 @@ pub fn Warden.footsteps(self) -> List<Spot> {
   steps
 }
 
+pub fn Watch.footsteps(self) -> List<Spot> { @warden.footsteps() }
+
 // These spell out the rules in NOTES.md, numbers and all. They use none of this module's constants
 // or helpers for them, so that a slip in one of those can't change the claims along with the code.
-spec fn Warden.is_too_quiet(self, spot: Spot) -> Bool {
+spec fn Watch.is_too_quiet(self, spot: Spot) -> Bool {
   @memories[spot.index()] is some(memory) and memory.quiet_turns >= 7
 }
 
-spec fn Warden.effort(self, spot: Spot) -> Int {
-  @at.steps_to(spot) + 2 * (@memories[spot.index()]?.quiet_turns else 0)
+spec fn Watch.effort(self, man: Man, spot: Spot) -> Int {
+  man.at.steps_to(spot) + 2 * (@memories[spot.index()]?.quiet_turns else 0)
 }
 
 spec fn fills(call: Spot, spot: Spot) -> Bool { call.is_within(3, spot) }
@@ -123,9 +130,32 @@ spec fn keeps_track(
   }
 }
 
-// The warden after he has taken his footsteps, listened to these calls and chosen where to go next.
-pub fn Warden.after_turn(self, calls: [Spot]) -> Warden {
-  claim result.at == (@footsteps().last() else @at)
+// He hunts exactly when a spot is too quiet, and then the one that takes the least effort.
+spec fn Watch.hunts_rightly(self, man: Man) -> Bool {
+  has_a_cause = if man.errand is :hunt(goal) { @is_too_quiet(goal) }
+  has_a_cause and every spot: Spot {
+    if @is_too_quiet(spot) {
+      man.errand is :hunt(goal) and @effort(man, goal) <= @effort(man, spot)
+    }
+  }
+}
+
+// He ends up at his last footstep. He finishes a stroll before he starts another, and stands still
+// only if he hears nothing.
+spec fn walks_on(before: Man, after: Man, calls: [Spot]) -> Bool {
+  after.at == (before.footsteps().last() else before.at)
+    and if after.errand is :stroll(goal) {
+      if before.errand is :stroll(earlier) and earlier != after.at {
+        goal == earlier
+      } else {
+        calls.has(goal) or (calls.is_empty() and goal == after.at)
+      }
+    }
+}
+
+// The watch after a turn of walking, listening to these calls and choosing where to go next.
+pub fn Watch.after_turn(self, calls: [Spot]) -> Watch {
+  claim walks_on(@warden, result.warden, calls), result.hunts_rightly(result.warden)
   claim every spot: Spot {
     keeps_track(@memories[spot.index()], result.memories[spot.index()], spot, calls, @footsteps())
   }
@@ -139,25 +169,9 @@ pub fn Warden.after_turn(self, calls: [Spot]) -> Warden {
     }
   }
 
-  claim if result.errand is :hunt(spot) { result.is_too_quiet(spot) }
-  claim every spot: Spot {
-    if result.is_too_quiet(spot) {
-      result.errand is :hunt(goal) and result.effort(goal) <= result.effort(spot)
-    }
-  }
-
-  // He finishes a stroll before he starts another, and stands still only if he hears nothing.
-  claim if result.errand is :stroll(goal) {
-    if @errand is :stroll(earlier) and earlier != result.at {
-      goal == earlier
-    } else {
-      calls.has(goal) or (calls.is_empty() and goal == result.at)
-    }
-  }
-
   var next = self
   steps = @footsteps()
-  next.at = steps.last() else @at
+  next.warden.walk()
   for index in 0..grid.area {
     invariant every spot: Spot {
       if spot.index() < index {
@@ -168,7 +182,7 @@ pub fn Warden.after_turn(self, calls: [Spot]) -> Warden {
     next.memories[index] = remember(@memories[index], grid.spot_at(index), calls, steps)
   }
 
-  next.choose_errand(calls)
+  next.warden.choose_errand(next.most_suspicious(next.warden), calls)
   next
 }
 
@@ -191,8 +205,10 @@ fn explains_silence(step: Spot, spot: Spot, memory: Memory) -> Bool {
     or (memory.quiet_turns <= usual_pause and step.is_within(frogs.footstep_radius, memory.caller))
 }
 
-fn Warden.choose_errand(edit self, calls: [Spot]) {
-  if @most_suspicious() is some(spot) {
+fn Man.walk(edit self) { @at = @footsteps().last() else @at }
+
+fn Man.choose_errand(edit self, silence: Spot?, calls: [Spot]) {
+  if silence is some(spot) {
     @errand = :hunt(spot)
   } else if @is_hunting() or @at == @goal() {
     var rng = random.new(@whim)
@@ -203,24 +219,26 @@ fn Warden.choose_errand(edit self, calls: [Spot]) {
 
 // Of the spots that have been quiet too long, he favors the near and the fresh, which leads him up
 // a trail and not down it.
-fn Warden.most_suspicious(self) -> Spot? {
+fn Watch.most_suspicious(self, man: Man) -> Spot? {
   claim if result is some(spot) { @is_too_quiet(spot) }
   claim every spot: Spot {
-    if @is_too_quiet(spot) { result is some(goal) and @effort(goal) <= @effort(spot) }
+    if @is_too_quiet(spot) {
+      result is some(goal) and @effort(man, goal) <= @effort(man, spot)
+    }
   }
 
   var best: Spot? = none, best_cost = 0
   for index in 0..grid.area {
-    invariant if best is some(goal) { @is_too_quiet(goal) and best_cost == @effort(goal) }
+    invariant if best is some(goal) { @is_too_quiet(goal) and best_cost == @effort(man, goal) }
     invariant every spot: Spot {
       if spot.index() < index and @is_too_quiet(spot) {
-        best is not none and best_cost <= @effort(spot)
+        best is not none and best_cost <= @effort(man, spot)
       }
     }
 
     if @memories[index] is some(memory) and memory.quiet_turns >= patience {
       spot = grid.spot_at(index)
-      cost = @at.steps_to(spot) + steps_per_turn_fresher * memory.quiet_turns
+      cost = man.at.steps_to(spot) + steps_per_turn_fresher * memory.quiet_turns
       if best is none or cost < best_cost { (best, best_cost) = (spot, cost) }
     }
   }

@@ -1,7 +1,9 @@
 # Notes
 
 ## Open questions about the spec
-None.
+- Should `×` show on a spot where a frog sits? The week's ticket expects one at (3,12) after `6d` in
+  `--marsh 0 --night 2`. That spot is too quiet, but a bullfrog sits there, and a frog has always been
+  drawn in place of a mark. So it shows `B8` on the red of a too-quiet spot.
 
 ## Rules that must always hold
 These hold on all five nights, with that night's numbers.

@@ -1,6 +1,7 @@
 // The state of the interface, and what the player can do to it.
 import ./game { Action, Game, Refusal }
 import ./grid { Direction, Spot }
+import ./nights { Night }
 
 pub type App {
   pub readonly seed: u32,
@@ -13,9 +14,13 @@ pub type App {
   pub readonly refusal: Refusal? = none,
 }
 
-pub fn App.new(seed: u32) -> App { App { seed, game: Game.new(seed), is_reading_help: true } }
+pub fn App.new(seed: u32, night: Night = :first) -> App {
+  App { seed, game: Game.new(seed, night), is_reading_help: true }
+}
 
-pub fn App.start_night(edit self, seed: u32) { self = App { seed, game: Game.new(seed) } }
+pub fn App.start_night(edit self, seed: u32) {
+  self = App { seed, game: Game.new(seed, @game.watch.night) }
+}
 
 pub fn App.toggle_help(edit self) { @is_reading_help = not @is_reading_help }
 

@@ -56,7 +56,7 @@ fn should_wait(night: Game) -> Bool {
     frog.species == :peeper
       and frog.at.is_within(frogs.footstep_radius, night.player)
       and frog.hush > 0
-      and frog.pause + frog.hush >= warden.patience - 1
+      and frog.pause + frog.hush >= night.watch.night.patience - 1
   })
 }
 

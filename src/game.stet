@@ -4,6 +4,7 @@ import ./colonies
 import ./frogs { Chorus, Frog, Noise }
 import ./grid { Direction, Spot }
 import ./marsh as land { Marsh }
+import ./nights { Night }
 import ./warden { Man, Watch }
 
 // The frogs have been singing for this many turns when the player arrives.
@@ -85,7 +86,8 @@ spec fn Game.is_at_start(self) -> Bool {
   @player == @marsh.gate and not @has_kite and @pebbles == 3 and @ripples.is_empty() and @turns == 0
 }
 
-pub fn Game.new(seed: u32) -> Game {
+pub fn Game.new(seed: u32, night: Night = :first) -> Game {
+  claim result.watch.night == night
   claim result.is_at_start(), colonies.has_every_species(result.chorus.frogs)
 
   // He sets out from the same post in every marsh, wherever the player will come in.
@@ -96,7 +98,7 @@ pub fn Game.new(seed: u32) -> Game {
   var rng = random.new(seed)
   marsh = land.generate(edit rng)
   chorus = Chorus.new(colonies.settle(marsh, edit rng))
-  Game.at_dusk(marsh, chorus, Watch.new(Man.new(warden_post, rng.next())))
+  Game.at_dusk(marsh, chorus, Watch.new(night, Man.new(warden_post, rng.next())))
 }
 
 fn Game.at_dusk(marsh: Marsh, take chorus: Chorus, watch: Watch) -> Game {
@@ -106,7 +108,7 @@ fn Game.at_dusk(marsh: Marsh, take chorus: Chorus, watch: Watch) -> Game {
     not frog.is_carried and frog.at != marsh.gate and frog.at != marsh.kite
   }
 
-  claim result.is_at_start()
+  claim result.is_at_start(), result.watch.night == watch.night
   claim result.chorus.frogs.size == chorus.frogs.size
   claim every i, frog in chorus.frogs { result.chorus.frogs[i].species == frog.species }
 
@@ -118,9 +120,7 @@ fn Game.at_dusk(marsh: Marsh, take chorus: Chorus, watch: Watch) -> Game {
 pub fn Game.status(self) -> Status {
   claim (result == :escaped) == (@has_kite and @player == @marsh.gate)
   claim (result == :caught)
-    == (result != :escaped
-      and (@player.x - @watch.warden.at.x).abs() <= 1
-      and (@player.y - @watch.warden.at.y).abs() <= 1)
+    == (result != :escaped and warden.shines_on(@watch.night, @watch.warden.at, @player))
 
   if @has_kite and @player == @marsh.gate { return :escaped }
   if @watch.lights(@player) { :caught } else { :playing }

@@ -2,10 +2,10 @@ fn at(x: grid.Column, y: grid.Row) -> Spot { Spot { x, y } }
 
 // A bare field. The kite is three steps east of the gate, and there's a puddle north of the gate.
 // With no calls to stroll toward, the warden stays where he's put.
-fn field(singers: List<Frog> = [], post: Spot = at(38, 0)) -> Game {
+fn field(singers: List<Frog> = [], post: Spot = at(38, 0), night: Night = :first) -> Game {
   var marsh = Marsh { terrain: [land.Terrain.mud; grid.area], gate: at(0, 9), kite: at(3, 9) }
   marsh.terrain[at(0, 8).index()] = :water
-  Game.at_dusk(marsh, Chorus.new(singers), Watch.new(Man.new(post, 1)))
+  Game.at_dusk(marsh, Chorus.new(singers), Watch.new(night, Man.new(post, 1)))
 }
 
 fn Game.repeat(edit self, times: Int, action: Action) {
@@ -70,6 +70,21 @@ test "he's blind to me two steps away, and catches me beside him" {
   expect game.play(:walk(:west)) fails :night_is_over
 }
 
+test "the fifth night's lantern catches me two spots away, but not at its corners" {
+  (spot, is_in_reach) = each((at(22, 10), true), (at(22, 11), false), (at(23, 9), false))
+  night = each(Night.fourth, Night.fifth)
+  var game = Game { ..field(post: at(20, 9), night: night), player: at(spot.x + 1, spot.y) }
+  game.play(:walk(:west))
+  expect game.status() == if is_in_reach and night == :fifth { :caught } else { :playing }
+}
+
+test "a marsh has the same land and frogs on every night" (seed: u32, night: Night) {
+  (first, later) = (Game.new(seed), Game.new(seed, night))
+  expect later.marsh == first.marsh
+  expect later.chorus.frogs.map(frog => (frog.species, frog.at))
+    == first.chorus.frogs.map(frog => (frog.species, frog.at))
+}
+
 test "he finds me by the hole that I make" {
   var game = field([Frog { species: :bullfrog, at: at(2, 9) }], post: at(20, 9))
   game.play(:walk(:east))
@@ -111,8 +126,8 @@ test "very rarely he hunts a silence of his own making, and soon gives it up" {
   expect hunts == [618, 619]
 }
 
-test "wherever I stand, he goes the same way" (seed: u32, hiding_place: Spot) {
-  var game = Game.new(seed)
+test "wherever I stand, he goes the same way" (seed: u32, night: Night, hiding_place: Spot) {
+  var game = Game.new(seed, night)
   var twin = Game { ..game, player: hiding_place }
   while game.status() == :playing and twin.status() == :playing and game.turns < 20 {
     game.play(:wait)
@@ -121,8 +136,12 @@ test "wherever I stand, he goes the same way" (seed: u32, hiding_place: Spot) {
   }
 }
 
-test "before I arrive, he goes the same way wherever the gate is" (seed: u32, gate: Spot) {
-  game = Game.new(seed)
+test "before I arrive, he goes the same way wherever the gate is" (
+  seed: u32,
+  night: Night,
+  gate: Spot,
+) {
+  game = Game.new(seed, night)
   open_ground = Marsh { ..field().marsh, terrain: [land.Terrain.mud; grid.area] }
   one = Game.at_dusk(open_ground, game.chorus, game.watch)
   other = Game.at_dusk(Marsh { ..open_ground, gate }, game.chorus, game.watch)
@@ -228,7 +247,7 @@ test "a singer covers a hole that would have drawn the warden" {
   }
 
   quiet_turns = game.watch.quiet_turns(game.player) else panic("he's listening for it")
-  expect (quiet_turns < warden.patience) == is_carrying
+  expect (quiet_turns < 7) == is_carrying
 }
 
 test "the kite takes both hands" {

@@ -5,14 +5,16 @@ import screen_io { ScreenIo }
 import terminal
 import extra/term_ui as ui
 import ./app { App }
+import ./nights
 import ./view
 
 // Creep through a night marsh and fetch your kite, without leaving a hole in the frogs' chorus.
 data Options {
-  marsh: u32?,  // play the marsh with this number, and not a random one
-}
+  marsh: u32?,            // play the marsh with this number, and not a random one
+  night: nights.Number?,  // play that marsh by the rules of this night, from 1 to 5
+} where night is none or marsh is not none, "--night needs --marsh"
 
-Options is cli.Cli { marsh as "-m --marsh NUMBER" }
+Options is cli.Cli { marsh as "-m --marsh NUMBER", night as "--night NUMBER" }
 
 // A random marsh has a number that's short enough to pass on to a friend.
 const random_marshes = 100_000
@@ -37,7 +39,8 @@ fn run_on_screen(edit app: App) -> ui.Ending {
 
 fn main() -> u8 {
   options = cli.read<Options>("chorus") catch e { return cli.report(e) }
-  var app = App.new(options.marsh else u32(Random.below(random_marshes)))
+  night = nights.numbered(options.night else 1)
+  var app = App.new(options.marsh else u32(Random.below(random_marshes)), night)
   ending = run_on_screen(edit app) catch e {
     return io.report(1, "chorus: can't use the terminal: {e}")
   }

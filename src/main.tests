@@ -68,3 +68,25 @@ test "without --marsh, the marsh is a random one" {
   Stdin.after(2s, "q")
   expect main() == 0 and Stdout.out.contains("54321")
 }
+
+test "--night chooses the rules" {
+  run_as_written()
+  (night, is_hunted) = each(("1", false), ("2", true))
+  Env.arguments = ["--marsh", "0", "--night", night]
+  Stdin.after(1s, "\rdddddd")
+  Stdin.after(2s, "\x0c")  // Ctrl-L redraws the whole screen, and not only what changed.
+  Stdin.after(3s, "qy")
+  expect main() == 0 and Stdout.out.contains("striding") == is_hunted
+}
+
+test "options that make no sense are refused, without taking over the screen" {
+  run_as_written()
+  (arguments, complaint) = each(
+    ("--marsh 3 --night 6", "--night"),
+    ("--marsh 3 --night 0", "--night"),
+    ("--night 2", "--night needs --marsh"),
+  )
+  Env.arguments = arguments.words().map(word => "{word}")
+  expect main() == 2 and Terminal.mode is :normal and Stdout.out.is_empty()
+  expect Log.lines.any(line => line.contains(complaint))
+}

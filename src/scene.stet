@@ -73,7 +73,7 @@ fn glow_at(game: Game, spot: Spot) -> Color {
   if is_lit(game, spot) { return :rgb(112, 86, 24) }
 
   quiet_turns = game.watch.quiet_turns(spot) else return night
-  if quiet_turns >= warden.patience { return :rgb(62, 12, 16) }
+  if game.watch.misses_call_at(spot) { return :rgb(62, 12, 16) }
   if quiet_turns >= warning_turns { return :rgb(30, 20, 8) }
 
   // Ponds are bluer, so that it's plain which frogs are sitting in one.
@@ -130,7 +130,7 @@ fn ground_at(game: Game, spot: Spot) -> Tile {
   if game.marsh.is_dry(spot) {
     if is_lit(game, spot) { return Tile { text: "::", color: lantern_color } }
     if game.watch.quiet_turns(spot) is some(turns) {
-      if turns >= warden.patience { return Tile { text: "× ", color: alarm_color } }
+      if game.watch.misses_call_at(spot) { return Tile { text: "× ", color: alarm_color } }
       if turns >= warning_turns { return Tile { text: "· ", color: warning_color } }
     }
   }

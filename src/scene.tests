@@ -1,6 +1,7 @@
 // Compares what's drawn with a plain model, which takes its numbers from NOTES.md and README.md.
 import colors
 import ./balance { Bot }
+import ./nights { Night }
 
 // The color behind a spot, which is all that shows light and silence on water or under a figure.
 type Glow = lamplight | red | amber | dark | song | splash
@@ -18,10 +19,11 @@ fn distance(one: Spot, other: Spot) -> Int { ((4 * squared_distance(one, other))
 fn shows_warden(game: Game) -> Bool { distance(game.player, game.watch.warden.at) <= 9 }
 
 fn expected_glow(game: Game, spot: Spot) -> Glow {
-  if shows_warden(game) and distance(game.watch.warden.at, spot) <= 1 { return :lamplight }
+  (patience, reach) = [(7, 1), (6, 1), (7, 1), (6, 1), (6, 2)][Int(game.watch.night)]
+  if shows_warden(game) and distance(game.watch.warden.at, spot) <= reach { return :lamplight }
 
   turns = game.watch.quiet_turns(spot) else return :dark
-  if turns >= 7 { :red } else if turns >= 4 { :amber } else { :song }
+  if turns >= patience { :red } else if turns >= 4 { :amber } else { :song }
 }
 
 fn expected_mark(frog: Frog) -> Text {
@@ -98,8 +100,9 @@ fn read_marsh(game: Game, aim: Spot? = none) -> List<Look> {
 test "every spot shows what's there, on every turn of some whole nights" {
   set_time_limit(120s)
   var texts = Set<Text>(), squared_distances = Set<Int>()
-  for seed in 0..6 {
-    var game = Game.new(u32(seed))
+  later_nights = [Night.second, :third, :fourth, :fifth, :fifth]
+  for seed, tonight in List.filled(6, Night.first) + later_nights {
+    var game = Game.new(u32(seed), tonight)
     bot = Bot.new(game)
     while game.status() == :playing and game.turns < 200 {
       game.play(if game.turns is 30 | 33 { :throw(game.player) } else { bot.choose(game) })

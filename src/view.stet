@@ -5,8 +5,8 @@ import ./app { App }
 import ./frogs { Species }
 import ./game { Game }
 import ./grid { Direction }
+import ./nights { Night }
 import ./scene
-import ./warden
 
 const title = "A Hole in the Chorus"
 const text_color: Color = :rgb(200, 210, 215)
@@ -38,7 +38,7 @@ pub fn show(edit app: App) {
 
   if app.is_reading_help { handle_help_keys(edit app) } else { handle_marsh_keys(edit app) }
   if app.is_reading_help {
-    show_help()
+    show_help(app.game.watch.night)
   } else {
     ui.canvas((edit frame) => draw_marsh(edit frame, app))
   }
@@ -234,11 +234,11 @@ fn key_list(keys: [(Str, Str)]) -> Line {
   keys.flat_map(((key, effect)) => [bold(" {key}"), plain(" {effect}  ", faint_color)])
 }
 
-fn show_help() {
+fn show_help(night: Night) {
   ui.with_size((columns, rows) => {
     // This leaves room for a scrollbar.
     width = (columns - 2).clamp(1, help_width)
-    lines = help_lines().flat_map(line => tui.wrap(line, width))
+    lines = help_lines(night).flat_map(line => tui.wrap(line, width))
     padding = (max(columns - 2 - width, 0) / 2, max(rows - lines.size, 0) / 2)
     ui.column(
       width: :fill,
@@ -254,7 +254,7 @@ fn show_help() {
   })
 }
 
-fn help_lines() -> List<Line> {
+fn help_lines(night: Night) -> List<Line> {
   blank: Line = [plain(" ")]
   var lines: List<Line> = [
     [bold(title, scene.lantern_color), plain("    Press Enter to creep in.")],
@@ -274,13 +274,17 @@ fn help_lines() -> List<Line> {
     lines.push([plain("    "), frog_letter(species), plain("  {label}{species.recovery} turns")])
   }
 
+  sight = if night.reach == 1 { "beside him" } else { "within {night.reach} spots" }
+
+  // A peeper is quiet for these steps and the first wait, and may have paused for two turns before.
+  steps = night.patience - 4
   lines + [
     blank,
     [
       plain("The warden "),
       bold("W", scene.lantern_color),
-      plain(" sees only what's beside him, but he listens. When a patch "),
-      plain("has had no call for {warden.patience} turns "),
+      plain(" sees only what's {sight}, but he listens. When a patch "),
+      plain("has had no call for {night.patience} turns "),
       bold("×", scene.alarm_color),
       plain(", he wades over at twice your pace. His boots hush frogs too, so from far off "),
       plain("you can see the hole he makes. A patch that's only going quiet is marked "),
@@ -289,7 +293,7 @@ fn help_lines() -> List<Line> {
     ],
     blank,
     key_line("arrows", "Creep. So do wasd and hjkl."),
-    key_line("space", "Wait, and let bold frogs fill your gap. Try 3 steps, 2 waits."),
+    key_line("space", "Wait, and let bold frogs fill your gap. Try {steps} steps, 2 waits."),
     key_line("f", "Carry a frog to sing for you. The kite will need both hands."),
     key_line("t", "Aim a pebble, and again to toss it and make a false silence."),
     key_line("q", "Quit."),

@@ -4,8 +4,8 @@ import ./game { Action }
 
 const right = "\x1b[C"
 
-fn in_marsh(seed: u32) -> App {
-  var app = App.new(seed)
+fn in_marsh(seed: u32, night: Night = :first) -> App {
+  var app = App.new(seed, night)
   app.toggle_help()
   app
 }
@@ -126,6 +126,39 @@ test "the legend and the rules give the counts that I plan by" {
   expect screen_after("?").contains("has had no call for 7 turns ×")
 }
 
+test "the rules give the night's own numbers" {
+  (night, patience, sight, steps) = each(
+    (Night.first, 7, "beside him", 3),
+    (Night.second, 6, "beside him", 2),
+    (Night.third, 7, "beside him", 3),
+    (Night.fourth, 6, "beside him", 2),
+    (Night.fifth, 6, "within 2 spots", 2),
+  )
+  var app = App.new(1, night)
+  rules = flowed(type_keys(edit app, ""))
+  expect rules.contains("no call for {patience} turns") and rules.contains("what's {sight},")
+  expect rules.contains("Try {steps} steps, 2 waits.")
+}
+
+test "in marsh 0, the hunt begins on my seventh step, or on the second night my sixth" {
+  (night, steps) = each((Night.first, 7), (Night.second, 6))
+  var app = in_marsh(0, night)
+
+  // The legend has a mark too.
+  calm = type_keys(edit app, "d".repeat(steps - 1))
+  expect calm.count("×") == 1 and not calm.contains("Too quiet!")
+
+  roused = type_keys(edit app, "d")
+  expect roused.contains("Too quiet! The warden is striding toward a silence.")
+  if night == :second {
+    too_quiet = grid.spots.filter(spot => app.game.watch.misses_call_at(spot))
+    expect too_quiet.map(spot => (Int(spot.x), Int(spot.y))) == [(2, 10), (2, 11), (3, 12)]
+
+    // A bullfrog sits on the last, and a frog is drawn in place of a mark.
+    expect too_quiet.map(spot => marsh_text(roused, spot.x, spot.y)) == ["× ", "× ", "B8"]
+  }
+}
+
 test "there's no aiming without a pebble" {
   expect screen_after("ttttttt").contains("You're out of pebbles.")
 }
@@ -149,14 +182,15 @@ test "the rules come first, and reading them takes no turns" {
   expect app.game == Game.new(1)
 }
 
-test "after I'm caught, I can try again or go on to the next marsh" {
-  var app = in_marsh(1)
+test "after I'm caught, I can try again or go on to the next marsh, on the same night" {
+  night = each(Night.all)
+  var app = in_marsh(1, night)
   expect type_keys(edit app, "drn").contains("turn 1")
   expect type_keys(edit app, "ad".repeat(40)).contains("Caught after")
 
   (key, seed) = each(("r", u32(1)), ("n", u32(2)))
   expect type_keys(edit app, key).contains("marsh {seed} ")
-  expect app.game == Game.new(seed)
+  expect app.game == Game.new(seed, night)
 }
 
 table key_for(action: Action) -> Str {
@@ -198,7 +232,8 @@ test "a small terminal follows my aim" {
 }
 
 test "the rules all show at 80 by 24, in paragraphs" {
-  lines = screen_after("?").trim().lines()
+  var app = App.new(1, each(Night.all))
+  lines = type_keys(edit app, "").trim().lines()
   expect lines[0].starts_with("A Hole in the Chorus") and lines[lines.size - 1].ends_with("Quit.")
   expect lines.count(line => line.is_blank()) == 4
 }
@@ -442,3 +477,6 @@ fn spot_text(screen: Str, column: Int, row: Int) -> Text {
   chars = screen.lines()[row].pad_end(column + 2).char_list()
   "{chars[column]}{chars[column + 1]}"
 }
+
+// The two characters of a spot of the marsh, on a screen of 80 by 24.
+fn marsh_text(screen: Str, x: Int, y: Int) -> Text { spot_text(screen, 1 + 2 * x, 2 + y) }

@@ -3,16 +3,14 @@
 import random
 import ./frogs
 import ./grid { Spot }
+import ./nights { Night }
 
 // A call fills the spots this close to its frog.
 pub const call_radius = 3
-pub const lantern_radius = 1
 
 // An undisturbed chorus leaves a spot quiet for up to this many turns.
 pub const usual_pause = 3
 
-// A spot that has been quiet for this many turns has been quiet too long.
-pub const patience = 7
 const hunting_steps = 2
 
 // He'd walk this many more steps to reach a silence that's one turn fresher.
@@ -34,6 +32,7 @@ pub type Man {
 
 // Who's out in the marsh, and what has been heard there.
 pub type Watch {
+  pub readonly night: Night,
   pub readonly warden: Man,
   // One for each spot. It's none where no call is expected.
   memories: [Memory?; grid.area],
@@ -41,7 +40,9 @@ pub type Watch {
 
 pub fn Man.new(at: Spot, whim: u64) -> Man { Man { at, errand: :stroll(at), whim } }
 
-pub fn Watch.new(warden: Man) -> Watch { Watch { warden, memories: [none; grid.area] } }
+pub fn Watch.new(night: Night, warden: Man) -> Watch {
+  Watch { night, warden, memories: [none; grid.area] }
+}
 
 pub fn Man.is_hunting(self) -> Bool { @errand is :hunt(_) }
 
@@ -53,10 +54,16 @@ pub fn Man.goal(self) -> Spot {
   }
 }
 
-pub fn Watch.lights(self, spot: Spot) -> Bool { @warden.at.is_within(lantern_radius, spot) }
+pub fn Watch.lights(self, spot: Spot) -> Bool { @warden.at.is_within(@night.reach, spot) }
 
 // How long he has been waiting for a call at this spot, or none if he isn't.
 pub fn Watch.quiet_turns(self, spot: Spot) -> Size? { @memories[spot.index()]?.quiet_turns }
+
+pub fn Watch.misses_call_at(self, spot: Spot) -> Bool {
+  claim result == @is_too_quiet(spot)
+
+  @quiet_turns(spot) is some(turns) and turns >= @night.patience
+}
 
 // Where his feet will fall in the coming turn. He has waders, so water doesn't stop him.
 pub fn Man.footsteps(self) -> List<Spot> {
@@ -85,8 +92,9 @@ pub fn Watch.footsteps(self) -> List<Spot> { @warden.footsteps() }
 
 // These spell out the rules in NOTES.md, numbers and all. They use none of this module's constants
 // or helpers for them, so that a slip in one of those can't change the claims along with the code.
-spec fn Watch.is_too_quiet(self, spot: Spot) -> Bool {
-  @memories[spot.index()] is some(memory) and memory.quiet_turns >= 7
+pub spec fn Watch.is_too_quiet(self, spot: Spot) -> Bool {
+  limit = if @night is :first | :third { 7 } else { 6 }
+  @memories[spot.index()] is some(memory) and memory.quiet_turns >= limit
 }
 
 spec fn Watch.effort(self, man: Man, spot: Spot) -> Int {
@@ -95,10 +103,18 @@ spec fn Watch.effort(self, man: Man, spot: Spot) -> Int {
 
 spec fn fills(call: Spot, spot: Spot) -> Bool { call.is_within(3, spot) }
 
-spec fn searches(steps: [Spot], spot: Spot) -> Bool {
-  any step in steps {
-    (step.x - spot.x).abs() <= 1 and (step.y - spot.y).abs() <= 1
+// A lantern lights three spots by three, or on the fifth night five by five without the corners.
+pub spec fn shines_on(night: Night, lantern: Spot, spot: Spot) -> Bool {
+  (across, down) = ((lantern.x - spot.x).abs(), (lantern.y - spot.y).abs())
+  if night == :fifth {
+    across <= 2 and down <= 2 and across + down < 4
+  } else {
+    across <= 1 and down <= 1
   }
+}
+
+spec fn searches(night: Night, steps: [Spot], spot: Spot) -> Bool {
+  any step in steps { shines_on(night, step, spot) }
 }
 
 spec fn blames_his_boots(steps: [Spot], memory: Memory) -> Bool {
@@ -107,6 +123,7 @@ spec fn blames_his_boots(steps: [Spot], memory: Memory) -> Bool {
 
 // A call fills the spots around it. Any other spot is a turn quieter, unless he explains it away.
 spec fn keeps_track(
+  night: Night,
   before: Memory?,
   after: Memory?,
   spot: Spot,
@@ -120,7 +137,7 @@ spec fn keeps_track(
       and calls.has(fresh.caller)
       and fills(fresh.caller, spot)
   } else if before is some(memory)
-      and not searches(steps, spot)
+      and not searches(night, steps, spot)
       and not blames_his_boots(steps, memory) {
     after is some(older)
       and older.quiet_turns == memory.quiet_turns + 1
@@ -155,9 +172,17 @@ spec fn walks_on(before: Man, after: Man, calls: [Spot]) -> Bool {
 
 // The watch after a turn of walking, listening to these calls and choosing where to go next.
 pub fn Watch.after_turn(self, calls: [Spot]) -> Watch {
+  claim result.night == @night
   claim walks_on(@warden, result.warden, calls), result.hunts_rightly(result.warden)
   claim every spot: Spot {
-    keeps_track(@memories[spot.index()], result.memories[spot.index()], spot, calls, @footsteps())
+    keeps_track(
+      @night,
+      @memories[spot.index()],
+      result.memories[spot.index()],
+      spot,
+      calls,
+      @footsteps(),
+    )
   }
 
   // Once a gap has lasted four turns, I can't be rid of it except by a call or by his lantern.
@@ -165,7 +190,7 @@ pub fn Watch.after_turn(self, calls: [Spot]) -> Watch {
     if @quiet_turns(spot) is some(turns) and turns >= 4 {
       (result.quiet_turns(spot) is some(later) and later > turns)
         or calls.any(call => fills(call, spot))
-        or searches(@footsteps(), spot)
+        or searches(@night, @footsteps(), spot)
     }
   }
 
@@ -175,33 +200,40 @@ pub fn Watch.after_turn(self, calls: [Spot]) -> Watch {
   for index in 0..grid.area {
     invariant every spot: Spot {
       if spot.index() < index {
-        keeps_track(@memories[spot.index()], next.memories[spot.index()], spot, calls, steps)
+        keeps_track(
+          @night,
+          @memories[spot.index()],
+          next.memories[spot.index()],
+          spot,
+          calls,
+          steps,
+        )
       }
     }
 
-    next.memories[index] = remember(@memories[index], grid.spot_at(index), calls, steps)
+    next.memories[index] = remember(@night, @memories[index], grid.spot_at(index), calls, steps)
   }
 
   next.warden.choose_errand(next.most_suspicious(next.warden), calls)
   next
 }
 
-fn remember(before: Memory?, spot: Spot, calls: [Spot], steps: [Spot]) -> Memory? {
-  claim keeps_track(before, result, spot, calls, steps)
+fn remember(night: Night, before: Memory?, spot: Spot, calls: [Spot], steps: [Spot]) -> Memory? {
+  claim keeps_track(night, before, result, spot, calls, steps)
 
   if calls.first_where(call => call.is_within(call_radius, spot)) is some(caller) {
     return Memory { caller, quiet_turns: 0 }
   }
 
   memory = try before
-  if steps.any(step => explains_silence(step, spot, memory)) { return none }
+  if steps.any(step => explains_silence(night, step, spot, memory)) { return none }
   Memory { ..memory, quiet_turns: memory.quiet_turns + 1 }
 }
 
 // He stops wondering about a spot once he has searched it, or if his own boots come by its frog
 // during what could be a usual pause. Otherwise he would chase his own silence all night.
-fn explains_silence(step: Spot, spot: Spot, memory: Memory) -> Bool {
-  step.is_within(lantern_radius, spot)
+fn explains_silence(night: Night, step: Spot, spot: Spot, memory: Memory) -> Bool {
+  step.is_within(night.reach, spot)
     or (memory.quiet_turns <= usual_pause and step.is_within(frogs.footstep_radius, memory.caller))
 }
 
@@ -236,7 +268,7 @@ fn Watch.most_suspicious(self, man: Man) -> Spot? {
       }
     }
 
-    if @memories[index] is some(memory) and memory.quiet_turns >= patience {
+    if @memories[index] is some(memory) and memory.quiet_turns >= @night.patience {
       spot = grid.spot_at(index)
       cost = man.at.steps_to(spot) + steps_per_turn_fresher * memory.quiet_turns
       if best is none or cost < best_cost { (best, best_cost) = (spot, cost) }

@@ -3,8 +3,8 @@ const west_pool = Spot { x: 3, y: 9 }
 const east_pool = Spot { x: 32, y: 9 }
 
 // He's at his post, and has just heard these calls.
-fn having_heard(calls: [Spot]) -> Watch {
-  var watch = Watch.new(Man.new(post, 1)).after_turn(calls)
+fn having_heard(calls: [Spot], night: Night = :first) -> Watch {
+  var watch = Watch.new(night, Man.new(post, 1)).after_turn(calls)
   watch.warden.errand = :stroll(post)
   watch
 }
@@ -17,9 +17,10 @@ fn Man.is_hunting_near(self, pool: Spot) -> Bool {
   @errand is :hunt(spot) and spot.is_within(3, pool)
 }
 
-test "he hurries toward a patch on its seventh quiet turn, and not before" {
-  var watch = having_heard([west_pool])
-  watch.listen(6, [])
+test "he hurries toward a patch on its seventh quiet turn, or some nights its sixth, and not before" {
+  (night, turns) = each((Night.first, 7), (Night.second, 6))
+  var watch = having_heard([west_pool], night)
+  watch.listen(turns - 1, [])
   expect not watch.warden.is_hunting() and watch.warden.at == post
 
   watch.listen(1, [])
@@ -66,6 +67,16 @@ test "he shines his lantern on all of a silent patch, and then gives it up" {
   }
 
   expect unlit.is_empty() and not watch.warden.is_hunting()
+}
+
+test "his lantern searches three spots by three, or on the fifth night five by five less corners" {
+  (night, searched) = each((Night.fourth, 9), (Night.fifth, 21))
+  step = Spot { x: 21, y: 9 }
+  var watch = having_heard([step], night)
+  watch.listen(4, [])
+  watch.warden.errand = :stroll(east_pool)
+  watch.listen(1, [])
+  expect grid.spots.count(spot => watch.quiet_turns(spot) is not none) == 37 - searched
 }
 
 test "he doesn't wonder at a frog that stops as he walks up to it" {

@@ -10,6 +10,7 @@ import ./warden { Man, Watch }
 // The frogs have been singing for this many turns when the player arrives.
 const dusk_turns = 8
 const warden_post = Spot { x: 27, y: 9 }
+const apprentice_post = Spot { x: warden_post.x - 8, y: warden_post.y }
 const starting_pebbles = 3
 const throw_radius = 12
 
@@ -90,15 +91,21 @@ pub fn Game.new(seed: u32, night: Night = :first) -> Game {
   claim result.watch.night == night
   claim result.is_at_start(), colonies.has_every_species(result.chorus.frogs)
 
-  // He sets out from the same post in every marsh, wherever the player will come in.
+  // They set out from the same posts in every marsh, wherever the player will come in.
   claim before Game.at_dusk(_, _, watch) {
-    watch.warden.at == warden_post and watch.warden.errand == :stroll(warden_post)
+    watch.warden.at == warden_post
+      and watch.warden.errand == :stroll(warden_post)
+      and if watch.apprentice is some(man) {
+        man.at == Spot { x: warden_post.x - 8, y: warden_post.y } and man.errand == :stroll(man.at)
+      }
   }
 
   var rng = random.new(seed)
   marsh = land.generate(edit rng)
   chorus = Chorus.new(colonies.settle(marsh, edit rng))
-  Game.at_dusk(marsh, chorus, Watch.new(night, Man.new(warden_post, rng.next())))
+  first_man = Man.new(warden_post, rng.next())
+  second_man = Man.new(apprentice_post, rng.next())
+  Game.at_dusk(marsh, chorus, Watch.new(night, first_man, second_man))
 }
 
 fn Game.at_dusk(marsh: Marsh, take chorus: Chorus, watch: Watch) -> Game {
@@ -120,10 +127,12 @@ fn Game.at_dusk(marsh: Marsh, take chorus: Chorus, watch: Watch) -> Game {
 pub fn Game.status(self) -> Status {
   claim (result == :escaped) == (@has_kite and @player == @marsh.gate)
   claim (result == :caught)
-    == (result != :escaped and warden.shines_on(@watch.night, @watch.warden.at, @player))
+    == (result != :escaped
+      and (warden.shines_on(@watch.night, @watch.warden.at, @player)
+        or (@watch.apprentice is some(man) and warden.shines_on(@watch.night, man.at, @player))))
 
   if @has_kite and @player == @marsh.gate { return :escaped }
-  if @watch.lights(@player) { :caught } else { :playing }
+  if @watch.any_man(man => man.lights(@watch.night, @player)) { :caught } else { :playing }
 }
 
 // What the player may do. Nothing else is accepted, and none of this is refused.
@@ -153,7 +162,7 @@ pub proof fn can_take_any_dry_step(game: Game, to: Spot) {
   }
 }
 
-// Whether a foot, the player's or the warden's, falls near this spot in a turn.
+// Whether a foot, the player's or either man's, falls near this spot in a turn.
 spec fn has_footstep_near(spot: Spot, action: Action, player: Spot, watch: Watch) -> Bool {
   (action is :walk(_) and player.is_within(frogs.footstep_radius, spot))
     or any step in watch.footsteps() { step.is_within(frogs.footstep_radius, spot) }
@@ -211,7 +220,7 @@ pub fn Game.play(edit self, action: Action) {
   claim succeeds == (old self).allows(action)
   claim if succeeds { @turns == old @turns + 1 }
 
-  // The warden's next state comes from his last one and this turn's calls, and from nothing else.
+  // The men's next state comes from their last one and this turn's calls, and from nothing else.
   claim if succeeds { @watch == (old @watch).after_turn(@chorus.calls()) }
 
   // Every frog keeps its count, and these are the only things that disturb one.
@@ -283,7 +292,7 @@ fn noises_of(action: Action, player: Spot) -> List<Noise> {
   }
 }
 
-// The rest of a turn: ripples spread, the warden walks, the frogs answer, and he listens.
+// The rest of a turn: ripples spread, the men walk, the frogs answer, and the men listen.
 fn Game.stir(edit self, noises: [Noise]) {
   claim frogs.take_turns((old @chorus).frogs, @chorus.frogs)
   claim @chorus.frogs.size == (old @chorus).frogs.size

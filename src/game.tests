@@ -2,10 +2,19 @@ fn at(x: grid.Column, y: grid.Row) -> Spot { Spot { x, y } }
 
 // A bare field. The kite is three steps east of the gate, and there's a puddle north of the gate.
 // With no calls to stroll toward, the warden stays where he's put.
-fn field(singers: List<Frog> = [], post: Spot = at(38, 0), night: Night = :first) -> Game {
+fn field(
+  singers: List<Frog> = [],
+  post: Spot = at(38, 0),
+  night: Night = :first,
+  apprentice: Spot = at(38, 17),
+) -> Game {
   var marsh = Marsh { terrain: [land.Terrain.mud; grid.area], gate: at(0, 9), kite: at(3, 9) }
   marsh.terrain[at(0, 8).index()] = :water
-  Game.at_dusk(marsh, Chorus.new(singers), Watch.new(night, Man.new(post, 1)))
+  Game.at_dusk(
+    marsh,
+    Chorus.new(singers),
+    Watch.new(night, Man.new(post, 1), Man.new(apprentice, 2)),
+  )
 }
 
 fn Game.repeat(edit self, times: Int, action: Action) {
@@ -70,12 +79,29 @@ test "he's blind to me two steps away, and catches me beside him" {
   expect game.play(:walk(:west)) fails :night_is_over
 }
 
-test "the fifth night's lantern catches me two spots away, but not at its corners" {
+test "on the fifth night either lantern catches me two spots away, but not at its corners" {
   (spot, is_in_reach) = each((at(22, 10), true), (at(22, 11), false), (at(23, 9), false))
   night = each(Night.fourth, Night.fifth)
-  var game = Game { ..field(post: at(20, 9), night: night), player: at(spot.x + 1, spot.y) }
+  (post, apprentice) = each((at(20, 9), at(38, 0)), (at(38, 0), at(20, 9)))
+  var game = Game { ..field([], post, night, apprentice), player: at(spot.x + 1, spot.y) }
   game.play(:walk(:west))
   expect game.status() == if is_in_reach and night == :fifth { :caught } else { :playing }
+}
+
+test "the apprentice is out from the third night, and catches me beside him" {
+  night = each(Night.first, Night.second, Night.third, Night.fourth)
+  var game = field(night: night, apprentice: at(3, 10))
+  game.repeat(2, :walk(:east))
+  expect game.status() == if night is :third | :fourth { :caught } else { :playing }
+}
+
+test "the apprentice's footsteps hush a frog at the same distance" {
+  var game = field([Frog { species: :green_frog, at: at(20, 17) }], night: :third)
+  while game.watch.apprentice?.at != at(24, 17) { game.play(:wait) }
+  expect game.chorus.frogs[0].hush == 0
+
+  game.play(:wait)
+  expect game.chorus.frogs[0].hush == 5
 }
 
 test "a marsh has the same land and frogs on every night" (seed: u32, night: Night) {
@@ -126,7 +152,7 @@ test "very rarely he hunts a silence of his own making, and soon gives it up" {
   expect hunts == [618, 619]
 }
 
-test "wherever I stand, he goes the same way" (seed: u32, night: Night, hiding_place: Spot) {
+test "wherever I stand, they go the same way" (seed: u32, night: Night, hiding_place: Spot) {
   var game = Game.new(seed, night)
   var twin = Game { ..game, player: hiding_place }
   while game.status() == :playing and twin.status() == :playing and game.turns < 20 {
@@ -136,7 +162,7 @@ test "wherever I stand, he goes the same way" (seed: u32, night: Night, hiding_p
   }
 }
 
-test "before I arrive, he goes the same way wherever the gate is" (
+test "before I arrive, they go the same way wherever the gate is" (
   seed: u32,
   night: Night,
   gate: Spot,

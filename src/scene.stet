@@ -66,7 +66,9 @@ pub fn can_see_warden(game: Game) -> Bool {
   game.player.is_within(sight_radius, game.watch.warden.at)
 }
 
-fn is_lit(game: Game, spot: Spot) -> Bool { can_see_warden(game) and game.watch.lights(spot) }
+fn is_lit(game: Game, spot: Spot) -> Bool {
+  can_see_warden(game) and game.watch.warden.lights(game.watch.night, spot)
+}
 
 // Song lights the marsh, so a hole in the chorus is a hole in the light.
 fn glow_at(game: Game, spot: Spot) -> Color {

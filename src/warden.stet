@@ -1,5 +1,5 @@
-// The warden. After he sets out, all that he's ever told is where each turn's calls came from, so
-// nothing here can depend on where the player is.
+// The warden and his apprentice, who keep the same rules. After they set out, all that they're ever
+// told is where each turn's calls came from, so nothing here can depend on where the player is.
 import random
 import ./frogs
 import ./grid { Spot }
@@ -10,18 +10,19 @@ pub const call_radius = 3
 
 // An undisturbed chorus leaves a spot quiet for up to this many turns.
 pub const usual_pause = 3
-
 const hunting_steps = 2
 
-// He'd walk this many more steps to reach a silence that's one turn fresher.
+// A man would walk this many more steps to reach a silence that's one turn fresher.
 const steps_per_turn_fresher = 2
 
-// The last call that he heard fill a spot.
+// The last call that was heard to fill a spot.
 pub data Memory { caller: Spot, quiet_turns: Size }
 
 pub type Errand =
   | stroll(Spot)  // toward a call that he heard
   | hunt(Spot)    // toward a spot that has been quiet too long
+
+type Role = warden | apprentice
 
 pub type Man {
   pub readonly at: Spot,
@@ -30,18 +31,26 @@ pub type Man {
   whim: u64,
 }
 
-// Who's out in the marsh, and what has been heard there.
+// Who's out in the marsh, and what has been heard there. The men listen as one.
 pub type Watch {
   pub readonly night: Night,
   pub readonly warden: Man,
+  pub readonly apprentice: Man?,
   // One for each spot. It's none where no call is expected.
   memories: [Memory?; grid.area],
 }
+  claim (@apprentice is none) == (@night is :first | :second)
 
 pub fn Man.new(at: Spot, whim: u64) -> Man { Man { at, errand: :stroll(at), whim } }
 
-pub fn Watch.new(night: Night, warden: Man) -> Watch {
-  Watch { night, warden, memories: [none; grid.area] }
+// On the first two nights, the apprentice stays at home.
+pub fn Watch.new(night: Night, warden: Man, apprentice: Man) -> Watch {
+  Watch {
+    night,
+    warden,
+    apprentice: if night.has_apprentice { apprentice } else { none },
+    memories: [none; grid.area],
+  }
 }
 
 pub fn Man.is_hunting(self) -> Bool { @errand is :hunt(_) }
@@ -54,9 +63,17 @@ pub fn Man.goal(self) -> Spot {
   }
 }
 
-pub fn Watch.lights(self, spot: Spot) -> Bool { @warden.at.is_within(@night.reach, spot) }
+pub fn Man.lights(self, night: Night, spot: Spot) -> Bool {
+  claim result == shines_on(night, @at, spot)
 
-// How long he has been waiting for a call at this spot, or none if he isn't.
+  @at.is_within(night.reach, spot)
+}
+
+pub fn Watch.any_man(self, is_wanted: fn(Man) -> Bool) -> Bool {
+  is_wanted(@warden) or (@apprentice is some(apprentice) and is_wanted(apprentice))
+}
+
+// How long they have been waiting for a call at this spot, or none if they aren't.
 pub fn Watch.quiet_turns(self, spot: Spot) -> Size? { @memories[spot.index()]?.quiet_turns }
 
 pub fn Watch.misses_call_at(self, spot: Spot) -> Bool {
@@ -88,7 +105,16 @@ pub fn Man.footsteps(self) -> List<Spot> {
   steps
 }
 
-pub fn Watch.footsteps(self) -> List<Spot> { @warden.footsteps() }
+pub fn Watch.footsteps(self) -> List<Spot> {
+  claim result == match @apprentice {
+    some(apprentice) => @warden.footsteps() + apprentice.footsteps()
+    none => @warden.footsteps()
+  }
+
+  var steps = @warden.footsteps()
+  if @apprentice is some(apprentice) { steps += apprentice.footsteps() }
+  steps
+}
 
 // These spell out the rules in NOTES.md, numbers and all. They use none of this module's constants
 // or helpers for them, so that a slip in one of those can't change the claims along with the code.
@@ -121,7 +147,8 @@ spec fn blames_his_boots(steps: [Spot], memory: Memory) -> Bool {
   memory.quiet_turns <= 3 and any step in steps { step.is_within(3, memory.caller) }
 }
 
-// A call fills the spots around it. Any other spot is a turn quieter, unless he explains it away.
+// A call fills the spots around it. Any other spot is a turn quieter, unless a man explains it
+// away.
 spec fn keeps_track(
   night: Night,
   before: Memory?,
@@ -147,11 +174,20 @@ spec fn keeps_track(
   }
 }
 
-// He hunts exactly when a spot is too quiet, and then the one that takes the least effort.
-spec fn Watch.hunts_rightly(self, man: Man) -> Bool {
-  has_a_cause = if man.errand is :hunt(goal) { @is_too_quiet(goal) }
+// A too-quiet spot falls to whoever is fewer steps from it, and to the warden on a tie.
+spec fn Watch.falls_to(self, role: Role, spot: Spot) -> Bool {
+  is_wardens = if @apprentice is some(apprentice) {
+    @warden.at.steps_to(spot) <= apprentice.at.steps_to(spot)
+  }
+
+  @is_too_quiet(spot) and is_wardens == (role == :warden)
+}
+
+// A man hunts exactly when a spot falls to him, and then the one that takes him the least effort.
+spec fn Watch.hunts_rightly(self, role: Role, man: Man) -> Bool {
+  has_a_cause = if man.errand is :hunt(goal) { @falls_to(role, goal) }
   has_a_cause and every spot: Spot {
-    if @is_too_quiet(spot) {
+    if @falls_to(role, spot) {
       man.errand is :hunt(goal) and @effort(man, goal) <= @effort(man, spot)
     }
   }
@@ -173,7 +209,22 @@ spec fn walks_on(before: Man, after: Man, calls: [Spot]) -> Bool {
 // The watch after a turn of walking, listening to these calls and choosing where to go next.
 pub fn Watch.after_turn(self, calls: [Spot]) -> Watch {
   claim result.night == @night
-  claim walks_on(@warden, result.warden, calls), result.hunts_rightly(result.warden)
+  claim walks_on(@warden, result.warden, calls), result.hunts_rightly(:warden, result.warden)
+  claim if @apprentice is some(before) {
+    result.apprentice is some(after)
+      and walks_on(before, after, calls)
+      and result.hunts_rightly(:apprentice, after)
+  }
+
+  // Sharing the spots out never leaves a silence with nobody hunting, or sends both to one spot.
+  claim every spot: Spot {
+    if result.is_too_quiet(spot) {
+      result.warden.is_hunting() or result.apprentice?.is_hunting() == true
+    }
+  }
+
+  claim if result.warden.is_hunting() { result.apprentice?.errand != result.warden.errand }
+
   claim every spot: Spot {
     keeps_track(
       @night,
@@ -185,7 +236,7 @@ pub fn Watch.after_turn(self, calls: [Spot]) -> Watch {
     )
   }
 
-  // Once a gap has lasted four turns, I can't be rid of it except by a call or by his lantern.
+  // Once a gap has lasted four turns, I can't be rid of it except by a call or by a lantern.
   claim every spot: Spot {
     if @quiet_turns(spot) is some(turns) and turns >= 4 {
       (result.quiet_turns(spot) is some(later) and later > turns)
@@ -197,6 +248,7 @@ pub fn Watch.after_turn(self, calls: [Spot]) -> Watch {
   var next = self
   steps = @footsteps()
   next.warden.walk()
+  if edit next.apprentice is some(apprentice) { apprentice.walk() }
   for index in 0..grid.area {
     invariant every spot: Spot {
       if spot.index() < index {
@@ -214,7 +266,11 @@ pub fn Watch.after_turn(self, calls: [Spot]) -> Watch {
     next.memories[index] = remember(@night, @memories[index], grid.spot_at(index), calls, steps)
   }
 
-  next.warden.choose_errand(next.most_suspicious(next.warden), calls)
+  next.warden = next.warden.with_errand(next.most_suspicious(:warden, next.warden), calls)
+  if next.apprentice is some(apprentice) {
+    next.apprentice = apprentice.with_errand(next.most_suspicious(:apprentice, apprentice), calls)
+  }
+
   next
 }
 
@@ -230,8 +286,8 @@ fn remember(night: Night, before: Memory?, spot: Spot, calls: [Spot], steps: [Sp
   Memory { ..memory, quiet_turns: memory.quiet_turns + 1 }
 }
 
-// He stops wondering about a spot once he has searched it, or if his own boots come by its frog
-// during what could be a usual pause. Otherwise he would chase his own silence all night.
+// They stop wondering about a spot once either has searched it, or if his boots come by its frog
+// during what could be a usual pause. Otherwise they would chase their own silences all night.
 fn explains_silence(night: Night, step: Spot, spot: Spot, memory: Memory) -> Bool {
   step.is_within(night.reach, spot)
     or (memory.quiet_turns <= usual_pause and step.is_within(frogs.footstep_radius, memory.caller))
@@ -239,37 +295,43 @@ fn explains_silence(night: Night, step: Spot, spot: Spot, memory: Memory) -> Boo
 
 fn Man.walk(edit self) { @at = @footsteps().last() else @at }
 
-fn Man.choose_errand(edit self, silence: Spot?, calls: [Spot]) {
-  if silence is some(spot) {
-    @errand = :hunt(spot)
-  } else if @is_hunting() or @at == @goal() {
-    var rng = random.new(@whim)
-    @errand = :stroll(rng.choice(calls) else @at)
-    @whim = rng.next()
-  }
+fn Man.with_errand(self, silence: Spot?, calls: [Spot]) -> Man {
+  if silence is some(spot) { return Man { ..self, errand: :hunt(spot) } }
+  if not @is_hunting() and @at != @goal() { return self }
+
+  var rng = random.new(@whim)
+  goal = rng.choice(calls) else @at
+  Man { at: @at, errand: :stroll(goal), whim: rng.next() }
 }
 
-// Of the spots that have been quiet too long, he favors the near and the fresh, which leads him up
-// a trail and not down it.
-fn Watch.most_suspicious(self, man: Man) -> Spot? {
-  claim if result is some(spot) { @is_too_quiet(spot) }
+fn Watch.nearer_to(self, spot: Spot) -> Role {
+  apprentice = @apprentice else return :warden
+  if apprentice.at.steps_to(spot) < @warden.at.steps_to(spot) { :apprentice } else { :warden }
+}
+
+// Of the too-quiet spots that fall to a man, he favors the near and the fresh, which leads him up a
+// trail and not down it.
+fn Watch.most_suspicious(self, role: Role, man: Man) -> Spot? {
+  claim if result is some(spot) { @falls_to(role, spot) }
   claim every spot: Spot {
-    if @is_too_quiet(spot) {
+    if @falls_to(role, spot) {
       result is some(goal) and @effort(man, goal) <= @effort(man, spot)
     }
   }
 
   var best: Spot? = none, best_cost = 0
   for index in 0..grid.area {
-    invariant if best is some(goal) { @is_too_quiet(goal) and best_cost == @effort(man, goal) }
+    invariant if best is some(goal) { @falls_to(role, goal) and best_cost == @effort(man, goal) }
     invariant every spot: Spot {
-      if spot.index() < index and @is_too_quiet(spot) {
+      if spot.index() < index and @falls_to(role, spot) {
         best is not none and best_cost <= @effort(man, spot)
       }
     }
 
     if @memories[index] is some(memory) and memory.quiet_turns >= @night.patience {
       spot = grid.spot_at(index)
+      if @nearer_to(spot) != role { continue }
+
       cost = man.at.steps_to(spot) + steps_per_turn_fresher * memory.quiet_turns
       if best is none or cost < best_cost { (best, best_cost) = (spot, cost) }
     }

@@ -1,11 +1,13 @@
 const post = Spot { x: 20, y: 9 }
+const apprentice_post = Spot { x: 10, y: 9 }
 const west_pool = Spot { x: 3, y: 9 }
 const east_pool = Spot { x: 32, y: 9 }
 
-// He's at his post, and has just heard these calls.
+// They're at their posts, and have just heard these calls.
 fn having_heard(calls: [Spot], night: Night = :first) -> Watch {
-  var watch = Watch.new(night, Man.new(post, 1)).after_turn(calls)
+  var watch = Watch.new(night, Man.new(post, 1), Man.new(apprentice_post, 2)).after_turn(calls)
   watch.warden.errand = :stroll(post)
+  if edit watch.apprentice is some(apprentice) { apprentice.errand = :stroll(apprentice_post) }
   watch
 }
 
@@ -113,4 +115,48 @@ test "with nothing to hunt, he makes the rounds of the calls" {
   }
 
   expect calls.all(call => visited.has(call))
+}
+
+test "a silence falls to whoever is nearer, and to the warden on a tie" {
+  (midway, west_of_it) = (Spot { x: 15, y: 9 }, Spot { x: 14, y: 9 })
+  (has_midway, has_west) = each((true, false), (false, true), (true, true))
+  var watch = having_heard([], :third)
+  if has_midway {
+    watch.memories[midway.index()] = Memory { caller: midway, quiet_turns: 6 }
+  }
+
+  if has_west {
+    watch.memories[west_of_it.index()] = Memory { caller: midway, quiet_turns: 6 }
+  }
+
+  watch.listen(1, [east_pool])
+
+  expect watch.warden.at == post and watch.apprentice?.at == apprentice_post
+  expect watch.warden.errand == if has_midway { :hunt(midway) } else { :stroll(east_pool) }
+  expect watch.apprentice?.errand
+    == if has_west { Errand.hunt(west_of_it) } else { Errand.stroll(east_pool) }
+}
+
+test "a silence that the apprentice searches, or blames on his boots, is dropped by both" {
+  (quiet_turns, dropped) = each((3, 37), (4, 9))
+  step = Spot { x: 9, y: 9 }
+  var watch = having_heard([step], :third)
+  watch.listen(quiet_turns, [])
+  watch.apprentice = Man { at: apprentice_post, errand: :stroll(step), whim: 2 }
+  watch.listen(1, [])
+  expect grid.spots.count(spot => watch.quiet_turns(spot) is not none) == 37 - dropped
+}
+
+test "the apprentice makes rounds of his own, even from the warden's post" {
+  calls = [west_pool, east_pool, Spot { x: 20, y: 2 }]
+  var watch = Watch.new(:third, Man.new(post, 1), Man.new(post, 2))
+  var visited = Set<Spot>(), turns_apart = 0
+  for _ in 0..300 {
+    watch.listen(1, calls)
+    apprentice = watch.apprentice else panic("he's out on the third night")
+    visited.add(apprentice.at)
+    if apprentice.at != watch.warden.at { turns_apart += 1 }
+  }
+
+  expect calls.all(call => visited.has(call)) and turns_apart > 150
 }

@@ -2,6 +2,7 @@
 import ./frogs
 import ./game { Action, Game }
 import ./grid { Direction, Spot }
+import ./nights { Night }
 import ./warden
 
 const marsh_count = 100
@@ -34,7 +35,13 @@ fn route_to(night: Game, goal: Spot, tricks: Tricks) -> Map<Spot, Int> {
   costs
 }
 
-// The step that gains the most ground while giving the lantern a wide berth.
+// How badly a bot wants to keep off this spot. A longer reach calls for a wider berth.
+fn danger(night: Game, man: warden.Man, spot: Spot) -> Int {
+  berth = if night.watch.night.reach == 1 { 20 } else { 30 }
+  2 * max(berth - spot.squared_distance(man.at), 0)
+}
+
+// The step that gains the most ground while giving the lanterns a wide berth.
 fn best_step(night: Game, route: Map<Spot, Int>) -> Action {
   var options: List<(Action, Spot)> = [(:wait, night.player)]
   for direction in Direction.all {
@@ -44,7 +51,8 @@ fn best_step(night: Game, route: Map<Spot, Int>) -> Action {
   }
 
   (action, _) = options.min_by(((_, spot)) => {
-    route[spot] + 2 * max(20 - spot.squared_distance(night.watch.warden.at), 0)
+    from_apprentice = night.watch.apprentice.map(man => danger(night, man, spot)) else 0
+    route[spot] + danger(night, night.watch.warden, spot) + from_apprentice
   }) else panic("waiting is always an option")
 
   action
@@ -77,7 +85,7 @@ pub fn Bot.new(night: Game, tricks: Tricks = Tricks { waits: true, carries: true
 }
 
 pub fn Bot.choose(self, night: Game) -> Action {
-  if not night.watch.warden.at.is_within(5, night.player) {
+  if not night.watch.any_man(man => man.at.is_within(5, night.player)) {
     if @tricks.carries and not night.has_kite and can_pick_up_peeper(night) { return :pick_up }
     if @tricks.waits and should_wait(night) { return :wait }
   }
@@ -85,14 +93,14 @@ pub fn Bot.choose(self, night: Game) -> Action {
   best_step(night, if night.has_kite { @way_home } else { @way_out })
 }
 
-fn play_marshes(tricks: Tricks) -> Record {
+fn play_marshes(tricks: Tricks, rules: Night = :first) -> Record {
   var record = Record {}
   for seed in 0..marsh_count {
-    var night = Game.new(u32(seed))
+    var night = Game.new(u32(seed), rules)
     bot = Bot.new(night, tricks)
     while night.status() == :playing and night.turns < max_turns {
       night.play(bot.choose(night))
-      if night.watch.warden.is_hunting() { record.hunted_turns += 1 }
+      if night.watch.any_man(man => man.is_hunting()) { record.hunted_turns += 1 }
     }
 
     record.turns += night.turns
@@ -112,6 +120,12 @@ test "running usually loses, and waiting and carrying a singer both help" {
   expect runner.wins < waiter.wins < carrier.wins
   expect runner.wins < marsh_count / 2 < carrier.wins
   expect runner.percent_hunted() > waiter.percent_hunted() > carrier.percent_hunted()
+}
+
+test "each night is harder than the last, and the fifth can be won" {
+  set_time_limit(240s)
+  wins = Night.all.map(rules => play_marshes(Tricks { waits: true, carries: true }, rules).wins)
+  expect wins[0] > wins[1] > wins[2] > wins[3] > wins[4] > 0
 }
 
 test "a pebble among timid frogs usually brings the warden there" {

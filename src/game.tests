@@ -131,12 +131,12 @@ test "a bold frog fills the gap that a timid one leaves" {
   }
 }
 
-test "he doesn't hunt in the first 60 turns if I keep still" (seed: u32) {
-  var game = Game.new(seed)
+test "nobody hunts in the first 60 turns if I keep still" (seed: u32, night: Night) {
+  var game = Game.new(seed, night)
   expect game.status() == :playing
   while game.status() == :playing and game.turns < 60 {
     game.play(:wait)
-    expect not game.watch.warden.is_hunting()
+    expect not game.watch.any_man(man => man.is_hunting())
   }
 }
 

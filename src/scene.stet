@@ -3,9 +3,9 @@ import extra/tui { Color, Frame, Style }
 import ./frogs { Frog, Species }
 import ./game { Game, Ripple }
 import ./grid { Spot }
-import ./warden
+import ./warden { Man }
 
-// The lantern shows through the mist from this far. Beyond that, there's only the hole he makes.
+// A lantern shows through the mist from this far. Beyond that, there's only the hole its man makes.
 const sight_radius = 9
 
 // A gap is marked once it has lasted longer than the chorus's usual pauses.
@@ -62,12 +62,10 @@ fn origin(room: Size, length: Size, focus: Size) -> Int {
   if room >= length { (room - length) / 2 } else { (room / 2 - focus).clamp(room - length, 0) }
 }
 
-pub fn can_see_warden(game: Game) -> Bool {
-  game.player.is_within(sight_radius, game.watch.warden.at)
-}
+pub fn can_see(game: Game, man: Man) -> Bool { game.player.is_within(sight_radius, man.at) }
 
 fn is_lit(game: Game, spot: Spot) -> Bool {
-  can_see_warden(game) and game.watch.warden.lights(game.watch.night, spot)
+  game.watch.any_man(man => can_see(game, man) and man.lights(game.watch.night, spot))
 }
 
 // Song lights the marsh, so a hole in the chorus is a hole in the light.
@@ -86,9 +84,9 @@ fn glow_at(game: Game, spot: Spot) -> Color {
 
 fn figure_at(game: Game, spot: Spot) -> Tile? {
   if spot == game.player { return player_tile(game) }
-  if spot == game.watch.warden.at and can_see_warden(game) {
-    text = if game.watch.warden.is_hunting() { "W!" } else { "W " }
-    return Tile { text, color: lantern_color, bold: true }
+  if man_tile(game, game.watch.warden, "W", spot) is some(tile) { return tile }
+  if game.watch.apprentice is some(man) and man_tile(game, man, "A", spot) is some(tile) {
+    return tile
   }
 
   if spot == game.marsh.kite and not game.has_kite {
@@ -97,6 +95,16 @@ fn figure_at(game: Game, spot: Spot) -> Tile? {
 
   if spot == game.marsh.gate { return Tile { text: "╫╫", color: gate_color, bold: true } }
   frog_tile(try game.chorus.frogs.first_where(frog => frog.at == spot))
+}
+
+fn man_tile(game: Game, man: Man, initial: Str, spot: Spot) -> Tile? {
+  if spot != man.at or not can_see(game, man) { return none }
+
+  Tile {
+    text: initial + if man.is_hunting() { "!" } else { " " },
+    color: lantern_color,
+    bold: true,
+  }
 }
 
 fn player_tile(game: Game) -> Tile {

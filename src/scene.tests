@@ -16,11 +16,16 @@ fn squared_distance(one: Spot, other: Spot) -> Int {
 // To the nearest whole spot.
 fn distance(one: Spot, other: Spot) -> Int { ((4 * squared_distance(one, other)).isqrt() + 1) / 2 }
 
-fn shows_warden(game: Game) -> Bool { distance(game.player, game.watch.warden.at) <= 9 }
+// The men who are near enough to show, with their letters. The first hides the second.
+fn shown_men(game: Game) -> List<(Char, Man)> {
+  var men: List<(Char, Man)> = [('W', game.watch.warden)]
+  if game.watch.apprentice is some(apprentice) { men.push(('A', apprentice)) }
+  men.filter(((_, man)) => distance(game.player, man.at) <= 9)
+}
 
 fn expected_glow(game: Game, spot: Spot) -> Glow {
   (patience, reach) = [(7, 1), (6, 1), (7, 1), (6, 1), (6, 2)][Int(game.watch.night)]
-  if shows_warden(game) and distance(game.watch.warden.at, spot) <= reach { return :lamplight }
+  if shown_men(game).any(((_, man)) => distance(man.at, spot) <= reach) { return :lamplight }
 
   turns = game.watch.quiet_turns(spot) else return :dark
   if turns >= patience { :red } else if turns >= 4 { :amber } else { :song }
@@ -39,8 +44,10 @@ fn expected_text(game: Game, spot: Spot) -> Text {
     return if game.has_kite { "@◆" } else { "@ " }
   }
 
-  if spot == game.watch.warden.at and shows_warden(game) {
-    return if game.watch.warden.errand is :hunt(_) { "W!" } else { "W " }
+  for (initial, man) in shown_men(game) {
+    if spot == man.at {
+      return if man.errand is :hunt(_) { "{initial}!" } else { "{initial} " }
+    }
   }
 
   if spot == game.marsh.kite and not game.has_kite { return "◆~" }
@@ -120,6 +127,7 @@ test "every spot shows what's there, on every turn of some whole nights" {
     expect texts.has(text)
   }
 
+  expect texts.has("A ") and texts.has("A!")
   expect squared_distances.has(9 * 9 + 3 * 3) and squared_distances.has(9 * 9 + 4 * 4)
 }
 

@@ -163,13 +163,21 @@ fn message(app: App) -> Run {
   }
 }
 
+table warning(warden_hunts: Bool, apprentice_hunts: Bool) -> Str? {
+  true  | false => "Too quiet! The warden is striding toward a silence."
+  false | true  => "Too quiet! The apprentice is striding toward a silence."
+  true  | true  => "Too quiet! The warden and his apprentice are both hunting."
+  false | false => none
+}
+
 fn advice(night: Game) -> Run {
   if night.has_kite and night.player == night.marsh.kite {
     return bold("The kite! It takes both hands. Now get back to the gate.", scene.kite_color)
   }
 
-  if night.watch.warden.is_hunting() {
-    return plain("Too quiet! The warden is striding toward a silence.", scene.alarm_color)
+  if warning(night.watch.warden.is_hunting(), night.watch.apprentice?.is_hunting() == true)
+      is some(text) {
+    return plain(text, scene.alarm_color)
   }
 
   if night.chorus.carried() is some(frog) {
@@ -278,7 +286,7 @@ fn help_lines(night: Night) -> List<Line> {
 
   // A peeper is quiet for these steps and the first wait, and may have paused for two turns before.
   steps = night.patience - 4
-  lines + [
+  lines += [
     blank,
     [
       plain("The warden "),
@@ -291,6 +299,16 @@ fn help_lines(night: Night) -> List<Line> {
       bold("·", scene.warning_color),
       plain("."),
     ],
+  ]
+  if night.has_apprentice {
+    lines.push([
+      plain("His apprentice "),
+      bold("A", scene.lantern_color),
+      plain(" does the same, and a silence draws the nearer man."),
+    ])
+  }
+
+  lines + [
     blank,
     key_line("arrows", "Creep. So do wasd and hjkl."),
     key_line("space", "Wait, and let bold frogs fill your gap. Try {steps} steps, 2 waits."),

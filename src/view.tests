@@ -87,7 +87,7 @@ test "the warden shows only when he's near" {
   var app = in_marsh(1)
   expect not type_keys(edit app, "").contains("W")
 
-  while not scene.can_see_warden(app.game) { _ = type_keys(edit app, "da") }
+  while not scene.can_see(app.game, app.game.watch.warden) { _ = type_keys(edit app, "da") }
   expect type_keys(edit app, "").contains("W!")
 }
 
@@ -137,6 +137,7 @@ test "the rules give the night's own numbers" {
   var app = App.new(1, night)
   rules = flowed(type_keys(edit app, ""))
   expect rules.contains("no call for {patience} turns") and rules.contains("what's {sight},")
+  expect rules.contains("His apprentice A") == (night is :third | :fourth | :fifth)
   expect rules.contains("Try {steps} steps, 2 waits.")
 }
 
@@ -225,6 +226,34 @@ test "all through a night, the keys play the game and the messages say how it st
   }
 
   expect night.status() == ending
+}
+
+test "the warning says who's hunting, and W shows where the two share a spot" {
+  set_time_limit(120s)
+  var hunts = Set<(Bool, Bool)>(), meetings = 0
+
+  // They seldom meet, but they do in marsh 8.
+  for seed in 0..=8 {
+    var app = in_marsh(u32(seed), :fourth)
+    bot = Bot.new(app.game)
+    while app.game.turns < 200 {
+      screen = type_keys(edit app, key_for(bot.choose(app.game)))
+      if app.game.status() != :playing { break }
+      if app.game.player == app.game.marsh.kite { continue }  // The kite has its own message.
+
+      warden = app.game.watch.warden
+      apprentice = app.game.watch.apprentice else panic("he's out on the fourth night")
+      hunts.add((warden.is_hunting(), apprentice.is_hunting()))
+      expect screen.contains("warden") == warden.is_hunting()
+      expect screen.contains("apprentice") == apprentice.is_hunting()
+      if apprentice.at == warden.at and scene.can_see(app.game, warden) {
+        meetings += 1
+        expect marsh_text(screen, warden.at.x, warden.at.y).starts_with("W")
+      }
+    }
+  }
+
+  expect hunts.size == 4 and meetings > 0
 }
 
 test "a small terminal follows my aim" {

@@ -17,6 +17,19 @@ const throw_radius = 12
 // A pebble disturbs the frogs for this many turns, counting the one that it's thrown on.
 pub const ripple_turns = 8
 
+// A too-quiet spot this close to the player leaves a track.
+pub const track_radius = 4
+
+// The most tracks that an escape can leave, and still earn three stars or two.
+pub const three_star_tracks = 15
+pub const two_star_tracks = 30
+
+pub fn stars_for(tracks: Size) -> Size {
+  claim 1 <= result <= 3, (result == 3) == (tracks <= 15), (result == 1) == (tracks > 30)
+
+  if tracks <= three_star_tracks { 3 } else if tracks <= two_star_tracks { 2 } else { 1 }
+}
+
 pub type Action = walk(Direction) | wait | throw(Spot) | pick_up | put_down
 pub type Status = playing | caught | escaped
 
@@ -47,6 +60,7 @@ pub type Game {
   pub readonly pebbles: Size = starting_pebbles,
   pub readonly ripples: List<Ripple> = [],
   pub readonly turns: Int = 0,
+  pub readonly tracks: Size = 0,
 }
   claim @marsh.is_joined_up() and @marsh.is_dry(@player)
 
@@ -84,7 +98,12 @@ pub proof fn is_never_cut_off(game: Game) {
 }
 
 spec fn Game.is_at_start(self) -> Bool {
-  @player == @marsh.gate and not @has_kite and @pebbles == 3 and @ripples.is_empty() and @turns == 0
+  @player == @marsh.gate
+    and not @has_kite
+    and @pebbles == 3
+    and @ripples.is_empty()
+    and @turns == 0
+    and @tracks == 0
 }
 
 pub fn Game.new(seed: u32, night: Night = :first) -> Game {
@@ -219,6 +238,9 @@ pub fn Game.play(edit self, action: Action) {
   claim if fails { self == old self }
   claim succeeds == (old self).allows(action)
   claim if succeeds { @turns == old @turns + 1 }
+  claim if succeeds {
+    @tracks == old @tracks + if is_near_silence(@watch, @player) { 1 } else { 0 }
+  }
 
   // The men's next state comes from their last one and this turn's calls, and from nothing else.
   claim if succeeds { @watch == (old @watch).after_turn(@chorus.calls()) }
@@ -260,6 +282,18 @@ pub fn Game.play(edit self, action: Action) {
   @act(action)
   @stir(noises_of(action, @player))
   @turns += 1
+  if leaves_track(@watch, @player) { @tracks += 1 }
+}
+
+spec fn is_near_silence(watch: Watch, player: Spot) -> Bool {
+  any spot: Spot { player.is_within(4, spot) and watch.is_too_quiet(spot) }
+}
+
+fn leaves_track(watch: Watch, player: Spot) -> Bool {
+  claim result == is_near_silence(watch, player)
+
+  proof grid.lists_every_spot()
+  grid.spots.any(spot => watch.misses_call_at(spot) and player.is_within(track_radius, spot))
 }
 
 // The player's part of a turn, before anything has heard it.

@@ -320,3 +320,34 @@ test "if another frog sits where I last stood, mine lands where the kite lay, an
   game.repeat(3, :walk(:west))
   expect game.status() == :escaped
 }
+
+test "a too-quiet spot within four leaves a track, wet or dry, and whoever caused it" {
+  // The pebble hushes a frog whose call fills the spots within 3, up to 4 or 5 spots from me.
+  (frog, tracks) = each((at(7, 9), 1), (at(8, 9), 0))
+  var game = field([Frog { species: :bullfrog, at: frog }])
+  ground = each(land.Terrain.mud, land.Terrain.water)
+  for y in 0..grid.height { game.marsh.terrain[at(4, y).index()] = ground }
+
+  game.play(:throw(frog))
+  while not game.watch.warden.is_hunting() {
+    expect game.tracks == 0
+    game.play(:wait)
+  }
+
+  expect game.tracks == tracks
+  game.play(:wait)
+  expect game.play(:walk(:west)) fails :fence
+  expect game.tracks == 2 * tracks
+}
+
+test "the turn that I escape on leaves a track too" {
+  var game = field([Frog { species: :bullfrog, at: at(2, 10) }])
+  game.repeat(3, :walk(:east))
+  game.repeat(4, :wait)
+  game.repeat(2, :walk(:west))
+  before = game.tracks
+  game.play(:walk(:west))
+  expect game.status() == :escaped and game.tracks == before + 1
+}
+
+expect [0, 15, 16, 30, 31].map(tracks => stars_for(tracks)) == [3, 3, 2, 2, 1]

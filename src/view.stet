@@ -134,13 +134,28 @@ fn bold(text: Str, color: Color = text_color) -> Run {
 }
 
 fn heading(app: App, columns: Size) -> List<Line> {
-  status = "marsh {app.seed}    pebbles {app.game.pebbles}    turn {app.game.turns}"
-  with_title: Line = [bold(title), plain("    {status}", faint_color)]
-  if fits(with_title, columns) {
-    [with_title]
-  } else {
-    tui.wrap([plain(status, faint_color)], columns)
+  facts: List<Text> = [
+    "marsh {app.seed}",
+    "pebbles {app.game.pebbles}",
+    "turn {app.game.turns}",
+    "tracks {app.game.tracks}",
+  ]
+  with_title: Line = [bold(title), plain("    {facts.join("    ")}", faint_color)]
+  if fits(with_title, columns) { [with_title] } else { packed(facts, columns) }
+}
+
+// Fills as few rows as it can, without parting a number from its name.
+fn packed(facts: [Text], columns: Size) -> List<Line> {
+  var rows = List<Text>()
+  for fact in facts {
+    if edit rows.last() is some(row) and row.size + 2 + fact.size <= columns {
+      row.add("  {fact}")
+    } else {
+      rows.push(fact)
+    }
   }
+
+  rows.flat_map(row => tui.wrap([plain(row, faint_color)], columns))
 }
 
 // A message that wraps takes the legend's row, so that the marsh doesn't jump.
@@ -153,8 +168,14 @@ fn footer(app: App, columns: Size) -> List<Line> {
 fn message(app: App) -> Run {
   turns = app.game.turns.with_noun("turn", "turns")
   match app.game.status() {
-    :escaped =>
-      bold("You slip out with your kite after {turns}. The frogs sing on.", scene.kite_color)
+    :escaped => {
+      tracks = app.game.tracks.with_noun("track", "tracks")
+      stars = game.stars_for(app.game.tracks).with_noun("star", "stars")
+      bold(
+        "You slip out with your kite after {turns}, with {tracks} and {stars}.",
+        scene.kite_color,
+      )
+    }
     :caught => bold("The lantern swings onto your face. Caught after {turns}!", scene.lantern_color)
     :playing if app.refusal is some(refusal) => plain(refusal.message, scene.warning_color)
     :playing if app.aim is not none =>
@@ -309,6 +330,13 @@ fn help_lines(night: Night) -> List<Line> {
   }
 
   lines + [
+    [
+      plain(
+        "A turn that ends with a too-quiet spot within {game.track_radius} of you leaves a track. "
+      ),
+      plain("Escape with up to {game.three_star_tracks} tracks for three stars, "),
+      plain("or {game.two_star_tracks} for two."),
+    ],
     blank,
     key_line("arrows", "Creep. So do wasd and hjkl."),
     key_line("space", "Wait, and let bold frogs fill your gap. Try {steps} steps, 2 waits."),

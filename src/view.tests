@@ -124,6 +124,8 @@ test "the heading counts my pebbles" {
 test "the legend and the rules give the counts that I plan by" {
   expect screen_after("").contains("p peeper 2   g green frog 5   B bullfrog 9")
   expect screen_after("?").contains("has had no call for 7 turns ×")
+  expect screen_after("?")
+    .contains(each("within 4 of you", "15 tracks for three stars, or 30 for two"))
 }
 
 test "the rules give the night's own numbers" {
@@ -148,8 +150,10 @@ test "in marsh 0, the hunt begins on my seventh step, or on the second night my 
   // The legend has a mark too.
   calm = type_keys(edit app, "d".repeat(steps - 1))
   expect calm.count("×") == 1 and not calm.contains("Too quiet!")
+  expect calm.contains("tracks 0")
 
   roused = type_keys(edit app, "d")
+  expect roused.contains("tracks 1")
   expect roused.contains("Too quiet! The warden is striding toward a silence.")
   if night == :second {
     too_quiet = grid.spots.filter(spot => app.game.watch.misses_call_at(spot))
@@ -256,6 +260,25 @@ test "the warning says who's hunting, and W shows where the two share a spot" {
   expect hunts.size == 4 and meetings > 0
 }
 
+// Spells out keys that are written as in "14d 3s".
+fn spelled(moves: Str) -> Text {
+  moves.words()
+    .map(move => {
+      times = move[..move.size - 1].to_int() else panic("a move begins with a count")
+      move[move.size - 1..].repeat(times)
+    })
+    .join("")
+}
+
+const way_through_marsh_10 = "14d 3s 22d 11w 15a 2w 10a 3s 11a 7s"
+
+test "an escape's message gives my tracks and stars" {
+  var app = in_marsh(10)
+  screen = type_keys(edit app, spelled(way_through_marsh_10))
+  expect screen.contains("You slip out with your kite after 98 turns, with 46 tracks and 1 star.")
+  expect screen.contains("marsh 10    pebbles 3    turn 98    tracks 46")
+}
+
 test "a small terminal follows my aim" {
   expect screen_after("t" + "d".repeat(12), (20, 9)).contains("><")
 }
@@ -317,7 +340,9 @@ test "a terminal of any size shows how the night stands, and what I can do next"
   screen = flowed(type_keys(edit app, "", (columns, rows)))
   expect message.ends_with(".") or message.ends_with("!")
   expect screen.contains(flowed(message)) and screen.contains(focus)
-  expect screen.contains(" marsh 1 pebbles {app.game.pebbles} turn {app.game.turns} ")
+  expect screen.contains(
+    " marsh 1 pebbles {app.game.pebbles} turn {app.game.turns} tracks {app.game.tracks} "
+  )
   expect screen.contains(" {next} ")
   expect screen.contains("p peeper") == screen.contains("B bullfrog 9")
   expect screen.contains("· going") == screen.contains("× too quiet")

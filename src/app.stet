@@ -2,10 +2,14 @@
 import ./game { Action, Game, Refusal }
 import ./grid { Direction, Spot }
 import ./nights { Night }
+import ./weeks { Week }
 
 pub type App {
   pub readonly seed: u32,
   pub readonly game: Game,
+  // This is none in practice. It counts a crossing on the turn that the crossing ends.
+  pub readonly week: Week? = none,
+  pub readonly is_reading_card: Bool = false,
   pub readonly is_reading_help: Bool = false,
   pub readonly is_asking_to_quit: Bool = false,
   // Where a pebble would land, while the player is aiming one.
@@ -18,8 +22,45 @@ pub fn App.new(seed: u32, night: Night = :first) -> App {
   App { seed, game: Game.new(seed, night), is_reading_help: true }
 }
 
-pub fn App.start_night(edit self, seed: u32) {
-  self = App { seed, game: Game.new(seed, @game.watch.night) }
+pub fn App.for_week(number: u32) -> App {
+  App { ..App.on_coming_night(Week.new(number)), is_reading_help: true }
+}
+
+fn App.on_coming_night(week: Week) -> App {
+  proved require not week.is_over()
+
+  App { seed: week.marsh(), game: Game.new(week.marsh(), week.night()), week }
+}
+
+// Between the nights of a week, this brings up the card, and then starts the coming night.
+pub fn App.go_on(edit self) {
+  week = @week else return
+  if @game.status() == :playing { return }
+
+  if not @is_reading_card {
+    @is_reading_card = true
+  } else if not week.is_over() {
+    self = App.on_coming_night(week)
+  }
+}
+
+// Starts afresh with the marsh or the week that's this far ahead. It waits for the end, so that a
+// slip of the finger can't throw a crossing or a week away.
+pub fn App.start_over(edit self, ahead: u32) {
+  if @week is some(week) {
+    if @is_reading_card and week.is_over() {
+      self = App.on_coming_night(Week.new(week.number +% ahead))
+    }
+  } else if @game.status() != :playing {
+    seed = @seed +% ahead
+    self = App { seed, game: Game.new(seed, @game.watch.night) }
+  }
+}
+
+// The night that the rules page is about. On a card, that's the coming one.
+pub fn App.night(self) -> Night {
+  if @is_reading_card and @week is some(week) and not week.is_over() { return week.night() }
+  @game.watch.night
 }
 
 pub fn App.toggle_help(edit self) { @is_reading_help = not @is_reading_help }
@@ -57,5 +98,16 @@ pub fn App.pick_up_or_put_down(edit self) {
 
 fn App.play(edit self, action: Action) {
   @cancel_aim()
-  @game.play(action) catch refusal { @refusal = refusal }
+  @game.play(action) catch refusal {
+    @refusal = refusal
+    return
+  }
+
+  // Every action after the last is refused, so a crossing gets this far with its ending only once.
+  edit week = @week else return
+  match @game.status() {
+    :escaped => week.count_escape(@game.turns, @game.tracks)
+    :caught => week.count_catch()
+    :playing => {}
+  }
 }

@@ -13,3 +13,5 @@ pub table Night | patience: Size | has_apprentice: Bool | reach: u8 {
 pub type Number = Int where 1 <= it <= 5
 
 pub fn numbered(number: Number) -> Night { Night.all[number - 1] }
+
+pub fn Night.number(self) -> Number { Int(self) + 1 }

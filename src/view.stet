@@ -7,13 +7,14 @@ import ./game { Game }
 import ./grid { Direction }
 import ./nights { Night }
 import ./scene
+import ./weeks { Week }
 
 const title = "A Hole in the Chorus"
 const text_color: Color = :rgb(200, 210, 215)
 const faint_color: Color = :rgb(125, 140, 150)
 
-// The rules wrap at this width, even on a wide terminal.
-const help_width = 72
+// The rules and the card wrap at this width, even on a wide terminal.
+const page_width = 72
 
 type Line = List<Run>
 
@@ -36,9 +37,18 @@ pub fn show(edit app: App) {
     if app.is_under_way() { app.ask_to_quit() } else { ui.quit() }
   }
 
-  if app.is_reading_help { handle_help_keys(edit app) } else { handle_marsh_keys(edit app) }
   if app.is_reading_help {
-    show_help(app.game.watch.night)
+    handle_help_keys(edit app)
+  } else if app.is_reading_card {
+    handle_card_keys(edit app)
+  } else {
+    handle_marsh_keys(edit app)
+  }
+
+  if app.is_reading_help {
+    show_page("rules", help_lines(app.night()))
+  } else if app.is_reading_card and app.week is some(week) {
+    show_page("card", card_lines(week))
   } else {
     ui.canvas((edit frame) => draw_marsh(edit frame, app))
   }
@@ -58,16 +68,24 @@ fn show_quit_question(edit app: App) {
   })
 }
 
-fn handle_help_keys(edit app: App) {
+fn handle_scrolling_keys(page: Str) {
   for direction in [Direction.north, :south] {
     for key in keys_for(direction) {
-      if ui.is_pressed(key) { ui.scroll_by("rules", direction.dy) }
+      if ui.is_pressed(key) { ui.scroll_by(page, direction.dy) }
     }
   }
+}
 
+fn handle_help_keys(edit app: App) {
+  handle_scrolling_keys("rules")
   for key in [Key.enter, :escape, :char(' '), :char('?')] {
     if ui.is_pressed(key) { app.toggle_help() }
   }
+}
+
+fn handle_card_keys(edit app: App) {
+  handle_scrolling_keys("card")
+  handle_common_keys(edit app)
 }
 
 fn handle_marsh_keys(edit app: App) {
@@ -84,13 +102,14 @@ fn handle_marsh_keys(edit app: App) {
   }
 
   if ui.is_pressed(:escape) { app.cancel_aim() }
-  if ui.is_pressed(:char('?')) { app.toggle_help() }
+  handle_common_keys(edit app)
+}
 
-  // These wait for the end, so that a slip of the finger can't throw a crossing away.
-  if app.game.status() != :playing {
-    if ui.is_pressed(:char('r')) { app.start_night(app.seed) }
-    if ui.is_pressed(:char('n')) { app.start_night(app.seed +% 1) }
-  }
+fn handle_common_keys(edit app: App) {
+  if ui.is_pressed(:char('?')) { app.toggle_help() }
+  if ui.is_pressed(:enter) { app.go_on() }
+  if ui.is_pressed(:char('r')) { app.start_over(ahead: 0) }
+  if ui.is_pressed(:char('n')) { app.start_over(ahead: 1) }
 }
 
 // The colors are chosen for a dark screen, whatever the terminal's own background is.
@@ -134,14 +153,28 @@ fn bold(text: Str, color: Color = text_color) -> Run {
 }
 
 fn heading(app: App, columns: Size) -> List<Line> {
-  facts: List<Text> = [
-    "marsh {app.seed}",
+  place: List<Text> = ["marsh {app.seed}"]
+  crossing: List<Text> = [
     "pebbles {app.game.pebbles}",
     "turn {app.game.turns}",
     "tracks {app.game.tracks}",
   ]
-  with_title: Line = [bold(title), plain("    {facts.join("    ")}", faint_color)]
-  if fits(with_title, columns) { [with_title] } else { packed(facts, columns) }
+  rows: List<List<Text>> = if app.week is some(week) {
+    [
+      ["week {week.number}", "night {app.game.watch.night.number()}"] + place,
+      ["chances {week.chances}"] + crossing,
+    ]
+  } else {
+    [place + crossing]
+  }
+
+  var lines: List<Line> = rows.map(facts => [plain(facts.join("    "), faint_color)])
+  lines[0].insert(0, bold("{title}    "))
+  if lines.all(line => fits(line, columns)) {
+    lines
+  } else {
+    packed(rows.flat_map(facts => facts), columns)
+  }
 }
 
 // Fills as few rows as it can, without parting a number from its name.
@@ -239,6 +272,7 @@ fn legend(columns: Size) -> Line {
 
 fn key_help(app: App, columns: Size) -> Line {
   if app.game.status() != :playing {
+    if app.week is not none { return key_list([("enter", "next"), ("q", "quit")]) }
     return key_list([("r", "try this marsh again"), ("n", "next marsh"), ("q", "quit")])
   }
 
@@ -263,11 +297,11 @@ fn key_list(keys: [(Str, Str)]) -> Line {
   keys.flat_map(((key, effect)) => [bold(" {key}"), plain(" {effect}  ", faint_color)])
 }
 
-fn show_help(night: Night) {
+fn show_page(name: Str, paragraphs: [Line]) {
   ui.with_size((columns, rows) => {
     // This leaves room for a scrollbar.
-    width = (columns - 2).clamp(1, help_width)
-    lines = help_lines(night).flat_map(line => tui.wrap(line, width))
+    width = (columns - 2).clamp(1, page_width)
+    lines = paragraphs.flat_map(line => tui.wrap(line, width))
     padding = (max(columns - 2 - width, 0) / 2, max(rows - lines.size, 0) / 2)
     ui.column(
       width: :fill,
@@ -275,7 +309,7 @@ fn show_help(night: Night) {
       padding: padding,
       style: Style { color: text_color, background: scene.night },
       () => {
-        ui.scroll("rules", takes_focus: false, () => {
+        ui.scroll(name, takes_focus: false, () => {
           for line in lines { ui.styled_text(line) }
         })
       },
@@ -347,3 +381,49 @@ fn help_lines(night: Night) -> List<Line> {
 }
 
 fn key_line(key: Str, effect: Str) -> Line { [bold(key.pad_end(8)), plain(effect)] }
+
+fn card_lines(week: Week) -> List<Line> {
+  blank: Line = [plain(" ")]
+  headline = if week.is_won() {
+    "You won the week!"
+  } else if week.is_over() {
+    "The week is lost."
+  } else {
+    "Press Enter to start night {week.night().number()}."
+  }
+
+  var lines: List<Line> = [
+    [bold("Week {week.number}", scene.lantern_color), plain("    {headline}")],
+    blank,
+  ]
+  for index, win in week.wins {
+    turns = win.turns.with_noun("turn", "turns")
+    tracks = win.tracks.with_noun("track", "tracks")
+    lines.push([
+      plain("Night {index + 1}: marsh {win.marsh}, {turns}, {tracks}, "),
+      bold(win.stars().with_noun("star", "stars"), scene.kite_color),
+    ])
+  }
+
+  stars = week.stars().with_noun("star", "stars")
+  chances = week.chances.with_noun("chance", "chances")
+  lines += [[plain("You have {stars} of {weeks.most_stars}, and {chances} left.")], blank]
+  if week.is_over() {
+    return lines + [key_list([("r", "try this week again"), ("n", "next week"), ("q", "quit")])]
+  }
+
+  lines
+    + [[plain(forecast(week))], blank, key_list([("enter", "start"), ("?", "help"), ("q", "quit")])]
+}
+
+fn forecast(week: Week) -> Text {
+  night = week.night()
+  men = if night.has_apprentice {
+    "The warden and his apprentice are both out, and their lanterns reach"
+  } else {
+    "The warden is out alone, and his lantern reaches"
+  }
+
+  "Night {night.number()} is in marsh {week.marsh()}, where {night.patience} quiet turns will now be "
+    + "too many. {men} {Int(night.reach).with_noun("spot", "spots")}."
+}

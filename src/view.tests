@@ -361,9 +361,17 @@ test "any keys work on a screen of any size" (seed: u32, choices: List<u8>, size
 // A terminal that stays open between keys, so it remembers how far the rules have scrolled.
 type Sitting { app: App, session: ui.Session }
 
-// This presses Enter at the rules.
 fn Sitting.new(seed: u32, size: (Int, Int) = (80, 24)) -> Sitting {
-  var sitting = Sitting { app: App.new(seed), session: ui.Session.new(size) }
+  Sitting.of(App.new(seed), size)
+}
+
+fn in_week(number: u32, size: (Int, Int) = (80, 24)) -> Sitting {
+  Sitting.of(App.for_week(number), size)
+}
+
+// This presses Enter at the rules.
+fn Sitting.of(app: App, size: (Int, Int)) -> Sitting {
+  var sitting = Sitting { app, session: ui.Session.new(size) }
   _ = sitting.press("\r")
   sitting
 }
@@ -534,3 +542,63 @@ fn spot_text(screen: Str, column: Int, row: Int) -> Text {
 
 // The two characters of a spot of the marsh, on a screen of 80 by 24.
 fn marsh_text(screen: Str, x: Int, y: Int) -> Text { spot_text(screen, 1 + 2 * x, 2 + y) }
+
+test "an escape stays in view until Enter, and then a card leads to the next night" {
+  var sitting = in_week(2)
+  escaped = sitting.press(spelled(way_through_marsh_10))
+  expect flowed(escaped).contains(" week 2 night 1 marsh 10 chances 3 pebbles 3 turn 98 tracks 46 ")
+  expect escaped.contains("after 98 turns, with 46 tracks and 1 star.")
+  for key in ["r", "n"] { expect sitting.press(key) == escaped }
+
+  card = sitting.press("\r")
+  expect card.contains("Night 1: marsh 10, 98 turns, 46 tracks, 1 star")
+  expect card.contains("1 star of 15, and 3 chances left")
+  expect flowed(card).contains("Night 2 is in marsh 11, where 6 quiet turns will now be too many.")
+  for key in ["r", "n", "d", " "] { expect sitting.press(key) == card }
+
+  screen = sitting.press("\r")
+  expect flowed(screen).contains(" week 2 night 2 marsh 11 chances 3 pebbles 3 turn 0 tracks 0 ")
+  expect sitting.app.game == Game.new(11, :second)
+}
+
+test "the rules are about the night that's in view, or on a card the coming one" {
+  var sitting = in_week(2)
+  expect sitting.press(spelled(way_through_marsh_10) + "?").contains("no call for 7 turns")
+  expect sitting.press("\r").contains("You slip out")
+
+  card = sitting.press("\r")
+  expect sitting.press("?").contains("no call for 6 turns")
+  expect sitting.press("\r") == card
+}
+
+test "each catch costs one chance, and the third loses the week" {
+  var sitting = in_week(5)
+  for chances in [2, 1, 0] {
+    expect sitting.app.game == Game.new(25)
+
+    caught = sitting.press("d".repeat(10))
+    expect caught.contains("Caught after 10 turns!")
+    expect flowed(caught)
+      .contains(" night 1 marsh 25 chances {chances} pebbles 3 turn 10 tracks 3 ")
+    expect sitting.press("dw .fttrn\x1b") == caught
+
+    card = sitting.press("\r")
+    expect card.contains("0 stars of 15, and {chances} chance")
+    expect card.contains("The week is lost.") == (chances == 0)
+    expect (sitting.press("\r") == card) == (chances == 0)
+  }
+
+  (key, number, marsh) = each(("r", 5, u32(25)), ("n", 6, u32(30)))
+  screen = flowed(sitting.press(key))
+  expect screen.contains(
+    " week {number} night 1 marsh {marsh} chances 3 pebbles 3 turn 0 tracks 0 "
+  )
+  expect sitting.app.game == Game.new(marsh)
+}
+
+test "the Enter that throws a pebble doesn't also bring up the card, and the pebble comes back" {
+  var sitting = in_week(5)
+  _ = sitting.press("d".repeat(9) + " ")
+  expect sitting.press("t\r").contains("Caught after 11 turns!") and sitting.app.game.pebbles == 2
+  expect sitting.press("\r\r").contains("chances 2    pebbles 3    turn 0")
+}

@@ -65,8 +65,11 @@ pub fn App.night(self) -> Night {
 
 pub fn App.toggle_help(edit self) { @is_reading_help = not @is_reading_help }
 
-// Whether quitting now would throw a crossing away.
-pub fn App.is_under_way(self) -> Bool { @game.turns > 0 and @game.status() == :playing }
+// Whether quitting now would throw a crossing or a week away.
+pub fn App.is_under_way(self) -> Bool {
+  if @week is some(week) and week.has_begun() { return not week.is_over() }
+  @game.turns > 0 and @game.status() == :playing
+}
 
 pub fn App.ask_to_quit(edit self) { @is_asking_to_quit = true }
 

@@ -32,6 +32,13 @@ pub fn show(edit app: App) {
     (old app).is_asking_to_quit or ui.quit never called
   }
 
+  // So is a week, from the end of its first crossing until its fifth escape or third catch.
+  claim if (old app).week is some(week) and week.wins.size < 5 and week.chances > 0 {
+    (week.wins.is_empty() and week.chances == 3)
+      or (old app).is_asking_to_quit
+      or ui.quit never called
+  }
+
   if app.is_asking_to_quit { show_quit_question(edit app) }
   if ui.is_pressed(:char('q')) {
     if app.is_under_way() { app.ask_to_quit() } else { ui.quit() }
@@ -57,7 +64,7 @@ pub fn show(edit app: App) {
 // A dialog takes every key, and what's behind it stays as it was, even how far it has scrolled.
 fn show_quit_question(edit app: App) {
   ui.dialog("quit", "", width: :fit, () => {
-    ui.text("Give up this crossing?")
+    ui.text(if app.week is none { "Give up this crossing?" } else { "Give up this week?" })
     ui.text("y quit")
     ui.text("n or esc go back")
     if ui.is_pressed(:char('y')) { ui.quit() }

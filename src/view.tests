@@ -482,10 +482,11 @@ test "only y, n and Esc answer the question, and going back changes nothing" {
 test "I can read the whole question, whatever the terminal's size" (columns: Columns, rows: Rows) {
   set_time_limit(120s)
   size = each((Int(columns), Int(rows)), (20, 12))
-  var sitting = Sitting.new(3, size)
+  (start, stake) = each((Sitting.new(3, size), "crossing"), (in_week(5, size), "week"))
+  var sitting = copy start
   screen = sitting.press("d" + each("", "t", "?") + "q")
   in_the_box = screen.lines().filter_map(line => line.split_text("│").get(1)).join(" ")
-  expect flowed(in_the_box) == " Give up this crossing? y quit n or esc go back "
+  expect flowed(in_the_box) == " Give up this {stake}? y quit n or esc go back "
 }
 
 test "before a night's first turn, q quits at once" {
@@ -601,4 +602,48 @@ test "the Enter that throws a pebble doesn't also bring up the card, and the peb
   _ = sitting.press("d".repeat(9) + " ")
   expect sitting.press("t\r").contains("Caught after 11 turns!") and sitting.app.game.pebbles == 2
   expect sitting.press("\r\r").contains("chances 2    pebbles 3    turn 0")
+}
+
+// In week 5, ten steps east get me caught.
+const first_catch = "dddddddddd"
+const third_catch = "{first_catch}\r\r{first_catch}\r\r{first_catch}"
+
+test "all through a week, no single key ends it, and q asks first" {
+  set_time_limit(120s)
+  escape = spelled(way_through_marsh_10)
+  (number, keys) = each(
+    (u32(5), "d"),
+    (u32(5), first_catch),
+    (u32(5), "{first_catch}\r"),
+    (u32(5), "{first_catch}\r?"),
+    (u32(5), "{first_catch}\r\r"),
+    (u32(2), escape),
+    (u32(2), "{escape}\r"),
+    (u32(2), "{escape}\r\r"),
+  )
+  var start = in_week(number, (40, 12))
+  before = start.press(keys)
+  for key in single_keys() {
+    var sitting = copy start
+    _ = sitting.press(key)
+    expect not sitting.session.has_quit() and sitting.app.week == start.app.week
+    expect sitting.app.is_under_way()
+  }
+
+  app = start.app
+  expect start.press("q").contains("Give up this week?")
+  expect start.press("\rrd" + each("n", "\x1b")) == before and start.app == app
+  expect not start.session.has_quit()
+
+  _ = start.press("qy")
+  expect start.session.has_quit()
+}
+
+test "before a week's first turn and once it's over, q quits at once" {
+  var sitting = in_week(5)
+  _ = sitting.press(each("", "?", "a", third_catch, "{third_catch}\r", "{third_catch}\rr"))
+  expect not sitting.session.has_quit()
+
+  _ = sitting.press("q")
+  expect sitting.session.has_quit()
 }

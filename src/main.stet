@@ -10,14 +10,19 @@ import ./view
 
 // Creep through a night marsh and fetch your kite, without leaving a hole in the frogs' chorus.
 data Options {
-  marsh: u32?,            // play the marsh with this number, and not a random one
-  night: nights.Number?,  // play that marsh by the rules of this night, from 1 to 5
-} where night is none or marsh is not none, "--night needs --marsh"
+  week: u32?,             // play the week with this number, and not a random one
+  marsh: u32?,            // practice a single night, in the marsh with this number
+  night: nights.Number?,  // practice by the rules of this night
+}
+  where night is none or marsh is not none, "--night needs --marsh",
+    week is none or marsh is none, "--week can't go with --marsh"
 
-Options is cli.Cli { marsh as "-m --marsh NUMBER", night as "--night NUMBER" }
+Options is cli.Cli {
+  week as "--week NUMBER", marsh as "-m --marsh NUMBER", night as "--night NUMBER"
+}
 
-// A random marsh has a number that's short enough to pass on to a friend.
-const random_marshes = 100_000
+// A random week has a number that's short enough to pass on to a friend.
+const random_weeks = 20_000
 
 // How long the program has to finish after a signal such as SIGTERM.
 const time_to_stop = 5s
@@ -39,8 +44,12 @@ fn run_on_screen(edit app: App) -> ui.Ending {
 
 fn main() -> u8 {
   options = cli.read<Options>("chorus") catch e { return cli.report(e) }
-  night = nights.numbered(options.night else 1)
-  var app = App.new(options.marsh else u32(Random.below(random_marshes)), night)
+  var app = if options.marsh is some(seed) {
+    App.new(seed, nights.numbered(options.night else 1))
+  } else {
+    App.for_week(options.week else u32(Random.below(random_weeks)))
+  }
+
   ending = run_on_screen(edit app) catch e {
     return io.report(1, "chorus: can't use the terminal: {e}")
   }

@@ -61,12 +61,21 @@ test "a marsh's number has to be in range" {
   expect main() == 2 and Terminal.mode is :normal
 }
 
-test "without --marsh, the marsh is a random one" {
+test "with no option, the week is a random one below 20,000" {
   run_as_written()
-  Random.below.answer_next(54_321)
+  Random.below.answer_next(12_345)
   Stdin.after(1s, "\r")
   Stdin.after(2s, "q")
-  expect main() == 0 and Stdout.out.contains("54321")
+  expect main() == 0 and Stdout.out.contains("12345") and Stdout.out.contains("61725")
+  expect Random.below(20_000) called
+}
+
+test "--week chooses the week" {
+  run_as_written()
+  Env.arguments = ["--week", "4294967295"]
+  Stdin.after(1s, "\r")
+  Stdin.after(2s, "q")
+  expect main() == 0 and Stdout.out.contains("4294967295") and Stdout.out.contains("4294967291")
 }
 
 test "--night chooses the rules" {
@@ -85,6 +94,9 @@ test "options that make no sense are refused, without taking over the screen" {
     ("--marsh 3 --night 6", "--night"),
     ("--marsh 3 --night 0", "--night"),
     ("--night 2", "--night needs --marsh"),
+    ("--week 1 --night 2", "--night needs --marsh"),
+    ("--week 1 --marsh 3", "--week can't go with --marsh"),
+    ("--week 4294967296", "--week"),
   )
   Env.arguments = arguments.words().map(word => "{word}")
   expect main() == 2 and Terminal.mode is :normal and Stdout.out.is_empty()

@@ -34,7 +34,7 @@ fn main() {
   terminal.add(" ".bytes)
   wait_for(terminal, edit screen, "turn 1")
   terminal.add("q".bytes)
-  wait_for(terminal, edit screen, "Give up this crossing?")
+  wait_for(terminal, edit screen, "Give up this week?")
   terminal.add("y".bytes)
 
   // Read to the end, since it can't end while the terminal's buffer is full.

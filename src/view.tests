@@ -647,3 +647,124 @@ test "before a week's first turn and once it's over, q quits at once" {
   _ = sitting.press("q")
   expect sitting.session.has_quit()
 }
+
+// Keys that escape. The bot waits a turn longer at the gate for each try that fails.
+fn winning_keys(start: Game) -> Text {
+  bot = Bot.new(start)
+  for delay in 0..100 {
+    var night = copy start, keys = ""
+    while night.status() == :playing and night.turns < 400 {
+      action: Action = if night.turns < delay { :wait } else { bot.choose(night) }
+      night.play(action)
+      keys.add(key_for(action))
+    }
+
+    if night.status() == :escaped { return keys }
+  }
+
+  panic("the bot can't win this night")
+}
+
+// Every screen that a terminal shows as I scroll down to the end.
+fn scroll_through(app: App, size: (Int, Int)) -> Set<Text> {
+  var sitting = Sitting { app, session: ui.Session.new(size) }, screens = Set<Text>()
+  var screen = sitting.press("")
+  while not screens.has(screen) {
+    screens.add(screen)
+    screen = sitting.press("s")
+  }
+
+  screens
+}
+
+// Checks a screen of the marsh at 80 by 24, and that a terminal of 20 by 12 loses none of it.
+fn expect_marsh_to_fit(app: App) {
+  var shown = copy app
+  lines = type_keys(edit shown, "").lines()
+  expect lines[20].is_blank() and lines[2..20].all(line => not line.is_blank())
+
+  small = flowed(type_keys(edit shown, "", (20, 12)))
+  expect small.contains(flowed("{lines[0].trim().trim_prefix(title)} {lines[1]}"))
+  expect small.contains(flowed(lines[21])) and small.contains("@") and small.contains(" q quit ")
+}
+
+// Checks that a card or the rules show whole at 80 by 24, and can all be read at 20 by 12.
+fn expect_page_to_fit(app: App, lines: [Line]) {
+  var shown = copy app
+  words = flowed(lines.map(line => line.map(run => run.text).join("")).join(" "))
+  expect flowed(type_keys(edit shown, "")) == words
+
+  seen = Set.of(
+    scroll_through(app, (20, 12)).keys().flat_map(screen => screen.words().map(word => "{word}"))
+  )
+  expect words.words().filter(word => not seen.has(word)) == []
+}
+
+test "five escapes win the week, and every screen on the way fits, even with the longest numbers" {
+  set_time_limit(240s)
+  (number, first_marsh, next) = each((u32(2), 10, 3), (u32(4_294_967_295), 4_294_967_291, 0))
+  var sitting = in_week(number), rows = "", stars = 0, card = ""
+  for index, night in Night.all {
+    expect sitting.app.game == Game.new(u32(first_marsh + index), night)
+    expect_page_to_fit(App.new(1, night), help_lines(night))
+    for key in winning_keys(sitting.app.game).chars {
+      _ = sitting.press("{key}")
+      expect_marsh_to_fit(sitting.app)
+    }
+
+    (turns, tracks) = (sitting.app.game.turns, sitting.app.game.tracks)
+    earned = if tracks > 30 { 1 } else if tracks > 15 { 2 } else { 3 }
+    stars += earned
+    rows.add(" Night {index + 1}: marsh {first_marsh + index}, {turns} turns, {tracks} tracks,")
+    rows.add(" {earned.with_noun("star", "stars")}")
+
+    card = sitting.press("\r")
+    expect flowed(card).contains("{rows} You have {stars.with_noun("star", "stars")} of 15, and 3 ")
+    expect card.contains("You won the week!") == (night == :fifth)
+    expect flowed(card).contains("7 quiet turns") == (night == :second)
+    expect flowed(card).contains("apprentice") == (night is :second | :third | :fourth)
+    expect flowed(card).contains("reach 2 spots") == (night == :fourth)
+    expect_page_to_fit(sitting.app, card_lines(sitting.app.week else panic("it's a week")))
+    expect (sitting.press("\r") == card) == (night == :fifth)
+  }
+
+  var quitter = copy sitting
+  _ = quitter.press("q")
+  expect quitter.session.has_quit()
+  expect sitting.press("n").contains("week {next} ") and sitting.app.week == Week.new(u32(next))
+}
+
+// Each of these is one key, except that a dash east is ten, which soon gets me caught.
+table Press | keys: Str {
+  dash      | "dddddddddd"
+  enter     | "\r"
+  wait      | " "
+  throw     | "t"
+  help      | "?"
+  again     | "r"
+  next      | "n"
+  quit      | "q"
+}
+
+test "whatever I press, my chances are three less my catches, on a screen of any size" (
+  presses: List<Press>,
+  size: (u8, u8),
+) {
+  set_time_limit(120s)
+  var sitting = in_week(5, (Int(size.0) % 100, Int(size.1) % 30)), catches = 0
+  for press in presses.first_items(40) {
+    was_playing = sitting.app.game.status() == :playing
+    _ = sitting.press(press.keys)
+    if sitting.session.has_quit() { return }
+
+    is_playing = sitting.app.game.status() == :playing
+    if was_playing and not is_playing { catches += 1 }
+    if catches == 3 and is_playing {
+      expect press is :again | :next
+      catches = 0
+    }
+
+    week = sitting.app.week else panic("it's a week")
+    expect week.chances == 3 - catches and week.wins.is_empty()
+  }
+}

@@ -17,6 +17,46 @@ pub type App {
   // Why the last key did nothing.
   pub readonly refusal: Refusal? = none,
 }
+  // A crossing in a week is of the first night that hasn't been won, in that night's marsh.
+  claim if @week is some(week) and @game.status() == :playing {
+    week.wins.size < 5
+      and week.chances > 0
+      and Int(@game.watch.night) == week.wins.size
+      and @seed == (5 * week.number + week.wins.size) % 4_294_967_296
+  }
+
+  claim every pub method {
+    keeps_score(old self, self) and keeps_crossing(old @game, @game)
+  }
+
+// Only the turn that ends a crossing changes the score: an escape adds its night, and a catch costs
+// a chance. Nothing else does, until the week is over and a fresh one starts.
+spec fn keeps_score(before: App, after: App) -> Bool {
+  was = before.week else return after.week is none
+  now = after.week else return false
+  if was.wins.size == 5 or was.chances == 0 {
+    return now == was or (now.wins.is_empty() and now.chances == 3)
+  }
+
+  if before.game.status() != :playing { return now == was }
+  win = weeks.Win { marsh: before.seed, turns: after.game.turns, tracks: after.game.tracks }
+  now.number == was.number and match after.game.status() {
+    :playing => now == was
+    :escaped => now.wins == was.wins + [win] and now.chances == was.chances
+    :caught => now.wins == was.wins and now.chances == was.chances - 1
+  }
+}
+
+// No crossing is dropped before its end, which would dodge a catch, or carried on after it, which
+// would count it twice.
+spec fn keeps_crossing(before: Game, after: Game) -> Bool {
+  after == before
+    or if before.status() == :playing {
+      after.turns == before.turns + 1
+    } else {
+      after.is_at_start() and after.status() == :playing
+    }
+}
 
 pub fn App.new(seed: u32, night: Night = :first) -> App {
   App { seed, game: Game.new(seed, night), is_reading_help: true }

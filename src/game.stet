@@ -97,7 +97,7 @@ pub proof fn is_never_cut_off(game: Game) {
   land.walk_anywhere(marsh, marsh.kite, marsh.gate)
 }
 
-spec fn Game.is_at_start(self) -> Bool {
+pub spec fn Game.is_at_start(self) -> Bool {
   @player == @marsh.gate
     and not @has_kite
     and @pebbles == 3
@@ -108,6 +108,9 @@ spec fn Game.is_at_start(self) -> Bool {
 
 pub fn Game.new(seed: u32, night: Night = :first) -> Game {
   claim result.watch.night == night
+
+  // Nobody is caught before the first turn, which would leave a week stuck on that night.
+  claim result.status() == :playing
   claim result.is_at_start(), colonies.has_every_species(result.chorus.frogs)
 
   // They set out from the same posts in every marsh, wherever the player will come in.
@@ -127,6 +130,15 @@ pub fn Game.new(seed: u32, night: Night = :first) -> Game {
   Game.at_dusk(marsh, chorus, Watch.new(night, first_man, second_man))
 }
 
+// Neither man has got more than this many steps from where he was.
+spec fn has_kept_near(before: Watch, after: Watch, steps: Int) -> Bool {
+  after.night == before.night
+    and before.warden.at.steps_to(after.warden.at) <= steps
+    and if after.apprentice is some(man) {
+      before.apprentice is some(earlier) and earlier.at.steps_to(man.at) <= steps
+    }
+}
+
 fn Game.at_dusk(marsh: Marsh, take chorus: Chorus, watch: Watch) -> Game {
   proved require marsh.is_joined_up(), marsh.kite != marsh.gate
   proved require frogs.sit_apart(chorus.frogs)
@@ -137,9 +149,15 @@ fn Game.at_dusk(marsh: Marsh, take chorus: Chorus, watch: Watch) -> Game {
   claim result.is_at_start(), result.watch.night == watch.night
   claim result.chorus.frogs.size == chorus.frogs.size
   claim every i, frog in chorus.frogs { result.chorus.frogs[i].species == frog.species }
+  claim result.marsh == marsh, has_kept_near(watch, result.watch, 2 * dusk_turns)
 
   var game = Game { marsh, chorus, watch, player: marsh.gate }
-  for _ in 0..dusk_turns { game.stir([]) }
+  for turn in 0..dusk_turns {
+    invariant has_kept_near(watch, game.watch, 2 * turn)
+
+    game.stir([])
+  }
+
   game
 }
 
@@ -271,7 +289,7 @@ pub fn Game.play(edit self, action: Action) {
   }
 
   // The player moves only by a step onto dry land, and gets the kite only by reaching it.
-  claim @marsh == old @marsh
+  claim @marsh == old @marsh, @watch.night == (old @watch).night
   claim @player == old @player
     or (action is :walk(_) and @player.steps_to(old @player) == 1 and @marsh.is_dry(@player))
   claim if succeeds and action is :walk(direction) { @player == (old @player).next(direction) }

@@ -4,6 +4,8 @@
 - Should `×` show on a spot where a frog sits? The week's ticket expects one at (3,12) after `6d` in
   `--marsh 0 --night 2`. That spot is too quiet, but a bullfrog sits there, and a frog has always been
   drawn in place of a mark. So it shows `B8` on the red of a too-quiet spot.
+- Should `r` and `n` work as soon as a week is over, while its last marsh is still in view? They wait
+  for the card, since the marsh is to stay until Enter, and a slip would skip the week's result.
 
 ## Rules that must always hold
 These hold on all five nights, with that night's numbers.
@@ -26,18 +28,15 @@ These hold on all five nights, with that night's numbers.
 ## Other rules that a player would notice
 What's said of the warden goes for his apprentice too.
 
-- A spot is too quiet after 7 turns on nights 1 and 3, and after 6 on the others. The apprentice is
-  out from night 3. Lanterns reach 1, and on night 5 they reach 2: five by five without the corners.
-- Night K of week N is in marsh 5N + K − 1, which has the same land and frogs on every night. Week and
-  marsh numbers wrap from 4294967295 to 0.
-- The apprentice sets out from 8 spots west of the warden's post, and picks his own strolls. A silence
-  that either man searches or blames on his boots is dropped by both. `W` shows if they share a spot.
-- I leave a track for each turn, even the last, that ends with a too-quiet spot within 4 of me, wet or
-  dry, whoever caused it. An escape earns 3 stars for up to 15 tracks, 2 for up to 30, and otherwise 1.
-- A catch costs its chance at once, and an escape is won at once. The heading and the rules stay with
-  the night that's in view until Enter brings up the card, where `?` gives the coming night's rules.
-- `r` and `n` work in a week only on its last card, and skip the rules page. `q` quits at once from
-  the moment of the fifth escape or the third catch.
+- Week and marsh numbers wrap from 4294967295 to 0. A random week is below 20,000.
+- `W` shows where the two men share a spot. The warning says which of them is hunting.
+- A too-quiet spot leaves a track whether it's wet or dry, and so does a crossing's last turn.
+- A catch costs its chance at once, and an escape is won at once, so `q` doesn't ask after the fifth
+  escape or the third catch. The heading and the rules stay with the night that's in view until Enter
+  brings up the card, where `?` gives the coming night's rules.
+- `r` and `n` skip the rules page, and in practice they keep the night.
+- A night outside 1 to 5, `--night` without `--marsh`, and `--week` with `--marsh` are refused with a
+  message and exit code 2.
 - A call fills the spots within 3 of its frog. Frogs within 3 of each other are neighbors, and the
   one that has waited longest calls first. A frog takes a breath for a turn after each call.
 - Neighbors that are due back on the same turn both call. That's the only time that they overlap.
@@ -53,12 +52,12 @@ What's said of the warden goes for his apprentice too.
   its last call came from before it has had 4 quiet turns. He listens again after the next call
   there. So his wake is a hiding place.
 - He blames his boots for such a short pause whoever caused it, so that can excuse a gap of yours, or
-  a carried frog's, as on turn 8 of `dddddddd` in marsh 206.
+  a carried frog's, as on turn 8 of `dddddddd` in marsh 206 on night 1.
 - Very rarely he hunts a silence of his own making, when frogs that he hushed come back and crowd a
-  neighbor into a pause of 4 turns, just before his boots hush it too. Keep still in marsh 82543,
-  and he does on turn 618.
+  neighbor into a pause of 4 turns, just before his boots hush it too. Keep still in marsh 82543
+  on night 1, and he does on turn 618.
 - Only the end of a turn counts for being caught, so a hunting warden can step beside you and away
-  again, as on the last turn of `ssdddddddwwww.` in marsh 571.
+  again, as on the last turn of `ssdddddddwwww.` in marsh 571 on night 1.
 - With nothing to hunt, he strolls a step a turn toward one of the calls that he's hearing.
 - He and his lantern's `::` are shown only within 9 spots. Farther off, there's just the hole that he
   makes.

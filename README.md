@@ -5,11 +5,13 @@ it back to the gate. Frogs fall silent around you, and the warden tracks you by 
 singing.
 
     stet build
-    tmp/main              # a random marsh
-    tmp/main --marsh 12   # the same marsh every time
+    tmp/main                        # a random week of five nights
+    tmp/main --week 12              # the same week every time
+    tmp/main --marsh 12             # practice a single night
+    tmp/main --marsh 12 --night 5   # practice it by the fifth night's rules
 
 It fits 80 by 24, and looks best in true color. On a smaller terminal the marsh scrolls to follow
-you, and the up and down keys scroll the rules.
+you, and the up and down keys scroll the rules and the cards.
 
 ## How to play
 
@@ -19,41 +21,66 @@ you, and the up and down keys scroll the rules.
 | space or `.` | Wait a turn. |
 | `f` | Pick up a frog beside you, or put it down. There's no room for it at the gate or on another frog. |
 | `t` | Aim one of your three pebbles. `t` or Enter throws it, and Esc keeps it. |
-| `r`, `n` | Once the night is over, try the same marsh again, or the next one. |
+| Enter | After a crossing in a week, bring up the card, and then start the coming night. |
+| `r`, `n` | On a week's last card, try the same week again, or the next one. After a night's practice, do the same with the marsh. |
 | `?` | Read the rules. |
-| `q` | Quit. From a night's first turn to its end, it asks first: `y` quits, and `n` or Esc goes back. |
+| `q` | Quit. From the first turn of a week or a night's practice to its end, it asks first: `y` quits, and `n` or Esc goes back. |
 | Ctrl-C | Quit at once. |
 
 Song lights the marsh, so silence shows as a hole. A footstep hushes the frogs within three spots,
 and each then counts down its undisturbed turns: 2 for a peeper `p`, 5 for a green frog `g` and 9
-for a bullfrog `B`. A spot that has had no call for 7 turns is marked `×`, and the warden `W` wades
+for a bullfrog `B`. A spot that has had no call for too long is marked `×`, and the warden `W` wades
 toward it at twice your pace, unless he has searched it already or blames his own boots. You're
-caught if a turn ends with him beside you.
+caught if a turn ends with you in his lantern's reach.
 
-- **Wait** near peepers, and they'll fill your gap. Try three steps and two waits.
+- **Wait** near peepers, and they'll fill your gap. Try three steps and two waits, or two
+  and two when 6 turns are too quiet.
 - **Carry** a singer, which doesn't feel footsteps. The kite takes both hands, though.
 - **Toss** a pebble among timid frogs, and he'll go and search the wrong silence.
 
+## The week
+
+Five escapes win a week, and three catches lose it. After a catch you try that night again from its
+start. Every crossing starts with three pebbles, and nothing is saved. Night K of week N is in marsh
+5N + K − 1, and a marsh has the same land and frogs on every night.
+
+| Night | Too quiet after | Who's out | Lanterns reach |
+|-|-|-|-|
+| 1 | 7 turns | the warden | 1 |
+| 2 | 6 | the warden | 1 |
+| 3 | 7 | he and his apprentice | 1 |
+| 4 | 6 | both | 1 |
+| 5 | 6 | both | 2 |
+
+A reach of 1 is three spots by three, and 2 is five by five without the corners. The apprentice `A`
+keeps all of the warden's rules. They listen as one, and each silence falls to the nearer man.
+
+You leave a track for each turn that ends with a too-quiet spot within 4 of you, whoever caused it.
+An escape earns three stars for up to 15 tracks, two for up to 30, and otherwise one.
+
 ## What's proved
 
-These hold for every marsh and every turn that you play, as long as the turn doesn't crash. The
-proofs stop at the rules of play, and say nothing about the screen or the keys, apart from the last
-line below.
+These hold for every marsh, on all five nights, and for every turn that you play, as long as the turn
+doesn't crash. The proofs stop at the rules of play, and say nothing about the screen or the keys,
+apart from the line about quitting.
 
-**The warden**
-- He's given the same post in every marsh. His next move and all that he remembers come from his last
-  state and that turn's calls. Where you are matters only through the frogs.
-- A call fills the spots within 3, and he then counts their quiet turns. He gives a count up only
-  when his lantern passes over the spot, or when he steps within 3 of where its last call came from
-  before it has had 4 quiet turns. After that, only a call or his lantern ends it.
-- He hunts exactly when a count has reached 7, and takes up to two steps straight toward such a spot:
+**The warden and his apprentice**
+- The apprentice is out on just the last three nights. The warden is given the same post in every
+  marsh, and the apprentice one that's 8 spots west of it. Their next moves and all that they remember
+  come from their last state and that turn's calls. Where you are matters only through the frogs.
+- A call fills the spots within 3, and they then count their quiet turns. They give a count up only
+  when either lantern passes over the spot, or when either man steps within 3 of where its last call
+  came from before it has had 4 quiet turns. After that, only a call or a lantern ends it.
+- A spot whose count has reached the night's limit falls to whoever is fewer steps from it, and to the
+  warden on a tie. So somebody is always hunting while there is one, and they never hunt the same spot.
+- A man hunts exactly when a spot falls to him, and takes up to two steps straight toward one of his:
   the nearest, with each quiet turn counting as two more steps. Otherwise he strolls a step toward a
   call that he heard, or stands still if he hears none or is already there.
 
 **The frogs**
 - Every marsh starts with all three species.
 - A disturbed frog is silent until the last of its species' undisturbed turns, and calls on that one.
-- Your footsteps and his hush frogs by the same rule. Only footsteps, ripples and handling disturb one.
+- Your footsteps and theirs hush frogs by the same rule. Only footsteps, ripples and handling disturb one.
 - Neighbors call together only if both are due back on that turn, and a frog that's ready stays
   silent only for a neighbor's call.
 - A frog that you carry is where you are, and every other frog stays put. You carry at most one, and
@@ -68,30 +95,47 @@ line below.
 **You**
 - You start at the gate. From anywhere that you can get to, there's a dry way to the kite and back to
   the gate, and no step onto dry land is refused while the night lasts. That doesn't say that you can
-  always get past the warden.
-- You're caught exactly when a turn ends with him beside you or on your spot, unless you've escaped,
-  which is being at the gate with the kite. You get the kite only by stepping onto it.
+  always get past the men.
+- You're caught exactly when a turn ends with you in the reach of either lantern, unless you've
+  escaped, which is being at the gate with the kite. You never start out caught. You get the kite only
+  by stepping onto it.
+- You start with no tracks, and leave one on exactly the turns that end with a too-quiet spot within 4.
 - You move only by a step onto dry land, in the direction that was asked for. An action is accepted
   exactly when the rules allow it, and one that's refused changes nothing.
-- From a night's first turn to its end, the game's own keys can't quit unless it's already asking
-  whether to give up. Which keys ask and answer is only tested, and so is Ctrl-C.
+- From the first turn of a night or a week to its end, the game's own keys can't quit unless it's
+  already asking whether to give up. Which keys ask and answer is only tested, and so is Ctrl-C.
+
+**The week**
+- It starts with three chances. Until it's over, only the turn that ends a crossing changes the score.
+  An escape adds one night with its marsh, turns and tracks, and leaves the earlier nights and your
+  chances alone. A catch costs one chance, and leaves your nights alone.
+- A crossing can't be restarted before its end, or carried on after it. The next one starts at the
+  gate with three pebbles, by the rules of the first night that you haven't won, and there's none
+  after the fifth escape or the third catch until a fresh week starts.
+- A night's stars follow from its tracks, with the limits above. Adding them up is only tested.
+- Night K has the marsh number 5N + K − 1, wrapped. That you're then put in that marsh is only tested.
 
 ## What's only tested
 
-- The screen and the keys. Every spot that's drawn is compared with a plain model through six nights,
-  and each direction key is checked against where you or your aim move on the screen.
-- The question that `q` asks. Each key is tried in mid-crossing and at the question, and going back
-  has to leave the screen as it was.
-- That no words are cut off on a terminal of 20 by 12 or more, and that nothing in the marsh gets
-  the color of its background on one with 16 or 256 colors.
+- The screen and the keys. Every spot that's drawn is compared with a plain model through eleven
+  crossings that cover all five nights, and each direction key is checked against where you or your
+  aim move on the screen.
+- The options, the cards and the keys between nights. A bot wins two whole weeks, and one of them is
+  played again in the built program.
+- That a marsh has the same land and frogs on every night.
+- The question that `q` asks. Each key is tried in mid-crossing, between nights and at the question,
+  and going back has to leave the screen as it was.
+- That no words are cut off on a terminal of 20 by 12, or in practice on a larger one, and that
+  nothing in the marsh gets the color of its background on one with 16 or 256 colors.
 - The numbers that the proofs take from the code: each species' count, how far a footstep is felt,
   and which frogs are neighbors.
 - That a frog takes a breath after a call, and that the neighbor who has waited longest calls first.
-- That the warden doesn't hunt in the first 60 turns if you keep still, and that his strolls vary.
-  Very rarely he hunts a silence that he made himself, and a stroll can bring him beside you.
-- His walk from his post in the few turns before you arrive, which doesn't depend on where the gate is.
+- That nobody hunts in the first 60 turns if you keep still, and that each man has strolls of his own.
+  Very rarely a man hunts a silence that he made himself, and a stroll can bring him beside you.
+- Their walk from their posts in the few turns before you arrive, which doesn't depend on where the gate is.
 - That a marsh has ponds, and that an undisturbed chorus's pauses are short.
 - The balance. Over 100 marshes, a simple bot that runs and dodges loses most, one that also waits
-  does better, and one that also carries a peeper does best. Nothing shows that every marsh can be won.
+  does better, and one that also carries a peeper does best. That one wins fewer on each night than on
+  the night before. Nothing shows that every marsh can be won.
 
 Indexes and arithmetic that the compiler couldn't prove safe are checked as the game runs.

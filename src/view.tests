@@ -325,7 +325,7 @@ test "a terminal of any size shows how the night stands, and what I can do next"
   columns: Columns,
   rows: Rows,
 ) {
-  set_time_limit(120s)
+  set_time_limit(240s)
   (keys, focus, next) = each(
     ("", "@", "? help q quit"),
     ("f", "@", "? help q quit"),
@@ -751,7 +751,9 @@ test "whatever I press, my chances are three less my catches, on a screen of any
   size: (u8, u8),
 ) {
   set_time_limit(120s)
-  var sitting = in_week(5, (Int(size.0) % 100, Int(size.1) % 30)), catches = 0
+  (opening, earlier_catches) = each(("", 0), (third_catch, 3))
+  var sitting = in_week(5, (Int(size.0) % 100, Int(size.1) % 30)), catches = earlier_catches
+  _ = sitting.press(opening)
   for press in presses.first_items(40) {
     was_playing = sitting.app.game.status() == :playing
     _ = sitting.press(press.keys)

@@ -1,11 +1,10 @@
 # Notes
 
 ## Open questions about the spec
-- Should `×` show on a spot where a frog sits? The week's ticket expects one at (3,12) after `6d` in
-  `--marsh 0 --night 2`. That spot is too quiet, but a bullfrog sits there, and a frog has always been
-  drawn in place of a mark. So it shows `B8` on the red of a too-quiet spot.
-- Should `r` and `n` work as soon as a week is over, while its last marsh is still in view? They wait
-  for the card, since the marsh is to stay until Enter, and a slip would skip the week's result.
+- Do reeds soften the men's steps too? The reeds ticket speaks only of mine, but SPEC.md and rule 3
+  say that theirs hush frogs just as mine do. So they do, and a man's step in water is as loud as on mud.
+- Should a man blame his boots only within 1 when he steps onto reeds? He still does within 3. The
+  ticket doesn't change what he remembers, and by rule 1 he goes by calls alone, and not by the ground.
 
 ## Rules that must always hold
 These hold on all five nights, with that night's numbers.
@@ -24,6 +23,9 @@ These hold on all five nights, with that night's numbers.
 9. A frog that I'm not carrying never shares a spot with another such frog, the gate or the lost kite.
 10. Within a week, only an escape moves me on a night, and only a catch changes my chances. Each
     crossing counts exactly once, and a night's stars never change once it's won.
+11. A step onto reeds disturbs every frog within 1 that I'm not carrying, and no other. Any other
+    step does so within 3. Only the spot that it lands on counts, whatever hides its reeds.
+12. Every marsh keeps the land, reeds and frogs that it had before reeds softened a step.
 
 ## Other rules that a player would notice
 What's said of the warden goes for his apprentice too.
@@ -31,6 +33,7 @@ What's said of the warden goes for his apprentice too.
 - Week and marsh numbers wrap from 4294967295 to 0. A random week is below 20,000.
 - `W` shows where the two men share a spot. The warning says which of them is hunting.
 - A too-quiet spot leaves a track whether it's wet or dry, and so does a crossing's last turn.
+- `r` and `n` wait for a week's last card, and do nothing while its last marsh is still in view.
 - A catch costs its chance at once, and an escape is won at once, so `q` doesn't ask after the fifth
   escape or the third catch. The heading and the rules stay with the night that's in view until Enter
   brings up the card, where `?` gives the coming night's rules.
@@ -46,6 +49,8 @@ What's said of the warden goes for his apprentice too.
   hushes it.
 - A spot is marked `·` from its fourth quiet turn, which is longer than the chorus's usual pauses.
   That and `×` show only on dry spots that the warden is listening for. Water just changes color.
+- On reeds the marks are `·"` and `×"`, all in the mark's color. Figures, ripples and `::` cover both
+  marks and reeds, so a frog on a too-quiet spot shows in place of its `×`.
 - The warden favors silences that are near and fresh, and would walk 2 more steps for one that's a
   turn fresher. He drops one as soon as a call fills it.
 - He stops listening for a spot once his lantern has been over it, or if he steps within 3 of where
@@ -74,4 +79,6 @@ What's said of the warden goes for his apprentice too.
 - Waiting or pressing `f` while aiming puts the pebble away, and then acts as usual.
 - While you stand where the kite lay, its message shows in place of the warning that he's hunting.
 - A narrow terminal leaves out the title, the legend and most of the keys. `?` shows the rules.
-- Reeds are only scenery, and frogs don't block the way, even while you carry one.
+- A soft step takes one turn. Reeds don't hide you from a lantern, shelter a frog from a pebble or
+  excuse a track.
+- Frogs don't block the way, even while you carry one.

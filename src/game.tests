@@ -351,3 +351,19 @@ test "the turn that I escape on leaves a track too" {
 }
 
 expect [0, 15, 16, 30, 31].map(tracks => stars_for(tracks)) == [3, 3, 2, 2, 1]
+
+// The number comes from the game as it was while reeds were only scenery. It covers the last
+// hundred marshes and the first hundred.
+test "every marsh keeps its land, reeds and frogs" {
+  set_time_limit(120s)
+  var digest = 0
+  for number in -100..100 {
+    game = Game.new(u32.wrap(number))
+    facts = [Int(game.marsh.gate.index()), game.marsh.kite.index()]
+    ground = game.marsh.terrain.map(terrain => Int(terrain))
+    homes = game.chorus.frogs.map(frog => 3 * frog.at.index() + Int(frog.species))
+    for fact in ground + homes + facts { digest = (digest * 31 + fact) % 1_000_000_007 }
+  }
+
+  expect digest == 250_154_040
+}

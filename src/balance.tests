@@ -93,9 +93,9 @@ pub fn Bot.choose(self, night: Game) -> Action {
   best_step(night, if night.has_kite { @way_home } else { @way_out })
 }
 
-fn play_marshes(tricks: Tricks, rules: Night = :first) -> Record {
+fn play_marshes(tricks: Tricks, rules: Night = :first, count: Int = marsh_count) -> Record {
   var record = Record {}
-  for seed in 0..marsh_count {
+  for seed in 0..count {
     var night = Game.new(u32(seed), rules)
     bot = Bot.new(night, tricks)
     while night.status() == :playing and night.turns < max_turns {
@@ -113,12 +113,15 @@ fn play_marshes(tricks: Tricks, rules: Night = :first) -> Record {
 fn Record.percent_hunted(self) -> Int { 100 * @hunted_turns / @turns }
 
 test "running usually loses, and waiting and carrying a singer both help" {
-  set_time_limit(120s)
-  runner = play_marshes(Tricks {})
-  waiter = play_marshes(Tricks { waits: true })
-  carrier = play_marshes(Tricks { waits: true, carries: true })
+  set_time_limit(240s)
+
+  // Waiting gains only about 6 wins in 100, which luck can hide in so few marshes.
+  count = 2 * marsh_count
+  runner = play_marshes(Tricks {}, count: count)
+  waiter = play_marshes(Tricks { waits: true }, count: count)
+  carrier = play_marshes(Tricks { waits: true, carries: true }, count: count)
   expect runner.wins < waiter.wins < carrier.wins
-  expect runner.wins < marsh_count / 2 < carrier.wins
+  expect runner.wins < count / 2 < carrier.wins
   expect runner.percent_hunted() > waiter.percent_hunted() > carrier.percent_hunted()
 }
 

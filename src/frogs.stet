@@ -1,8 +1,9 @@
 // The frogs: when they call, what hushes them and when they resume.
 import ./grid { Spot }
 
-// How far a footstep is felt.
+// How far a footstep is felt, and a soft step, which is one onto reeds.
 pub const footstep_radius = 3
+pub const soft_step_radius = 1
 
 pub const splash_radius = 4
 
@@ -17,7 +18,7 @@ pub table Species | recovery: Size | label: Str {
 }
 
 // A footstep doesn't say whose it is, so the frogs can't treat the warden's differently.
-pub type Noise = footstep(Spot) | splash(Spot) | handling(Spot)
+pub type Noise = footstep(Spot) | soft_step(Spot) | splash(Spot) | handling(Spot)
 
 pub data Frog {
   species: Species,
@@ -35,6 +36,7 @@ pub fn Frog.is_calling(self) -> Bool { @pause == 0 }
 pub fn Frog.feels(self, noise: Noise) -> Bool {
   match noise {
     :footstep(spot) => not @is_carried and spot.is_within(footstep_radius, @at)
+    :soft_step(spot) => not @is_carried and spot.is_within(soft_step_radius, @at)
     :splash(spot) => spot.is_within(splash_radius, @at)
     :handling(spot) => spot == @at
   }

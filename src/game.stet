@@ -199,10 +199,21 @@ pub proof fn can_take_any_dry_step(game: Game, to: Spot) {
   }
 }
 
+// A step is felt within 1 of the reeds that it lands on, and otherwise within 3.
+spec fn is_felt_at(marsh: Marsh, step: Spot, spot: Spot) -> Bool {
+  if marsh.terrain_at(step) == :reeds { step.is_within(1, spot) } else { step.is_within(3, spot) }
+}
+
 // Whether a foot, the player's or either man's, falls near this spot in a turn.
-spec fn has_footstep_near(spot: Spot, action: Action, player: Spot, watch: Watch) -> Bool {
-  (action is :walk(_) and player.is_within(frogs.footstep_radius, spot))
-    or any step in watch.footsteps() { step.is_within(frogs.footstep_radius, spot) }
+spec fn has_footstep_near(
+  marsh: Marsh,
+  spot: Spot,
+  action: Action,
+  player: Spot,
+  watch: Watch,
+) -> Bool {
+  (action is :walk(_) and is_felt_at(marsh, player, spot))
+    or any step in watch.footsteps() { is_felt_at(marsh, step, spot) }
 }
 
 // Whether a pebble disturbs this spot in a turn, going by the ripples from before that turn.
@@ -271,7 +282,7 @@ pub fn Game.play(edit self, action: Action) {
         and frogs.keeps_count(
           (old @chorus).frogs[i],
           frog,
-          (not frog.is_carried and has_footstep_near(frog.at, action, @player, old @watch))
+          (not frog.is_carried and has_footstep_near(@marsh, frog.at, action, @player, old @watch))
             or has_splash_near(frog.at, action, old @ripples)
             or (action is :pick_up | :put_down and frog.at == @player),
         )
@@ -298,7 +309,7 @@ pub fn Game.play(edit self, action: Action) {
   if @status() != :playing { fail Refusal.night_is_over }
 
   @act(action)
-  @stir(noises_of(action, @player))
+  @stir(noises_of(@marsh, action, @player))
   @turns += 1
   if leaves_track(@watch, @player) { @tracks += 1 }
 }
@@ -335,10 +346,15 @@ fn Game.act(edit self, action: Action) {
   }
 }
 
+// The noise of anyone's step onto this spot.
+fn step_noise(marsh: Marsh, spot: Spot) -> Noise {
+  if marsh.terrain_at(spot) == :reeds { :soft_step(spot) } else { :footstep(spot) }
+}
+
 // The noise that the player makes where they are. A pebble's comes from its ripples.
-fn noises_of(action: Action, player: Spot) -> List<Noise> {
+fn noises_of(marsh: Marsh, action: Action, player: Spot) -> List<Noise> {
   match action {
-    :walk(_) => [:footstep(player)]
+    :walk(_) => [step_noise(marsh, player)]
     :pick_up | :put_down => [:handling(player)]
     :wait | :throw(_) => []
   }
@@ -354,7 +370,8 @@ fn Game.stir(edit self, noises: [Noise]) {
         before,
         @chorus.frogs[i],
         noises.any(noise => before.feels(noise))
-          or (not before.is_carried and has_footstep_near(before.at, :wait, @player, old @watch))
+          or (not before.is_carried
+            and has_footstep_near(@marsh, before.at, :wait, @player, old @watch))
           or has_splash_near(before.at, :wait, old @ripples),
       )
   }
@@ -363,7 +380,7 @@ fn Game.stir(edit self, noises: [Noise]) {
   for edit ripple in @ripples { ripple.age += 1 }
 
   splashes = @ripples.map(ripple => Noise.splash(ripple.at))
-  footsteps = @watch.footsteps().map(step => Noise.footstep(step))
+  footsteps = @watch.footsteps().map(step => step_noise(@marsh, step))
   @chorus.advance(noises + splashes + footsteps)
   @watch = @watch.after_turn(@chorus.calls())
 }

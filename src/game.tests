@@ -68,6 +68,70 @@ test "the warden's footsteps hush a frog at the same distance, and for as long" 
   expect game.chorus.calls() == [at(20, 9)]
 }
 
+fn Game.plant(edit self, reeds: [Spot]) {
+  for spot in reeds { @marsh.terrain[spot.index()] = :reeds }
+}
+
+test "a step onto reeds is felt three spots by three, whatever ground it leaves or the frog is on" {
+  (across, down) = (each(-4..=4), each(-4..=4))
+  home = at(11 + across, 9 + down)
+  var start = Game { ..field(), player: at(10, 9) }
+  start.chorus = Chorus.new([Frog { species: :bullfrog, at: home }])
+  for others in [land.Terrain.mud, :reeds] {
+    for landing in [land.Terrain.mud, :reeds] {
+      var game = copy start
+      game.marsh.terrain = [others; grid.area]
+      game.marsh.terrain[at(11, 9).index()] = landing
+      game.play(:walk(:east))
+
+      is_felt = across * across + down * down <= if landing == :reeds { 2 } else { 12 }
+      expect game.chorus.frogs[0].hush == if is_felt { 9 } else { 0 }
+    }
+  }
+}
+
+test "reeds soften a step under the gate or the kite too" {
+  (from, direction, reeds) =
+    each((at(1, 9), Direction.west, at(0, 9)), (at(2, 9), Direction.east, at(3, 9)))
+  singers = [10, 11].map(y => Frog { species: :green_frog, at: at(reeds.x, y) })
+  var game = Game { ..field(singers), player: from }
+  game.plant([reeds])
+  game.play(:walk(direction))
+  expect game.chorus.frogs.map(frog => frog.hush) == [5, 0]
+}
+
+test "a frog that I carry doesn't feel a soft step, until it hops off for the kite" {
+  var game = field([Frog { species: :peeper, at: at(1, 9) }])
+  game.plant([at(1, 9), at(2, 9), at(3, 9)])
+  game.play(:pick_up)
+  game.repeat(2, :walk(:east))
+  expect game.chorus.calls() == [at(2, 9)]
+
+  game.play(:walk(:east))
+  expect game.chorus.frogs.map(frog => (frog.at, frog.hush)) == [(at(2, 9), 2)]
+}
+
+test "either man's step is as soft as mine on reeds, and as loud in water as on mud" {
+  (ground, reach) = each((land.Terrain.reeds, 1), (land.Terrain.mud, 3), (land.Terrain.water, 3))
+  (post, apprentice) = each((at(38, 9), at(38, 0)), (at(38, 0), at(38, 9)))
+  var game = field([Frog { species: :green_frog, at: at(20, 9) }], post, :third, apprentice)
+  for x in 20..30 { game.marsh.terrain[at(x, 9).index()] = ground }
+
+  while not game.watch.any_man(man => man.at == at(20 + reach, 9)) {
+    expect game.chorus.frogs[0].hush == 0
+    game.play(:wait)
+  }
+
+  expect game.chorus.frogs[0].hush == 5
+}
+
+test "reeds don't hide me from a lantern" {
+  var game = field(post: at(2, 10))
+  game.plant([at(1, 9)])
+  game.play(:walk(:east))
+  expect game.status() == :caught
+}
+
 test "he's blind to me two steps away, and catches me beside him" {
   var game = field(post: at(4, 10))
   game.repeat(2, :walk(:east))
@@ -143,13 +207,13 @@ test "nobody hunts in the first 60 turns if I keep still" (seed: u32, night: Nig
 // Frogs that he hushed come back on time, and crowd a neighbor into a pause of four turns. That's
 // too long to blame on his boots, which then hush it.
 test "very rarely he hunts a silence of his own making, and soon gives it up" {
-  var game = Game.new(82_543), hunts = List<Int>()
-  while game.turns < 630 {
+  var game = Game.new(150_875), hunts = List<Int>()
+  while game.turns < 362 {
     game.play(:wait)
     if game.watch.warden.is_hunting() { hunts.push(game.turns) }
   }
 
-  expect hunts == [618, 619]
+  expect hunts == [350, 351]
 }
 
 test "wherever I stand, they go the same way" (seed: u32, night: Night, hiding_place: Spot) {
@@ -321,11 +385,11 @@ test "if another frog sits where I last stood, mine lands where the kite lay, an
   expect game.status() == :escaped
 }
 
-test "a too-quiet spot within four leaves a track, wet or dry, and whoever caused it" {
+test "a too-quiet spot within four leaves a track, on any ground, and whoever caused it" {
   // The pebble hushes a frog whose call fills the spots within 3, up to 4 or 5 spots from me.
   (frog, tracks) = each((at(7, 9), 1), (at(8, 9), 0))
   var game = field([Frog { species: :bullfrog, at: frog }])
-  ground = each(land.Terrain.mud, land.Terrain.water)
+  ground = each(land.Terrain.all)
   for y in 0..grid.height { game.marsh.terrain[at(4, y).index()] = ground }
 
   game.play(:throw(frog))
@@ -338,6 +402,14 @@ test "a too-quiet spot within four leaves a track, wet or dry, and whoever cause
   game.play(:wait)
   expect game.play(:walk(:west)) fails :fence
   expect game.tracks == 2 * tracks
+}
+
+test "standing in reeds doesn't excuse a track" {
+  var game = field([Frog { species: :bullfrog, at: at(2, 9) }])
+  game.plant([at(1, 9)])
+  game.play(:walk(:east))
+  while not game.watch.warden.is_hunting() { game.play(:wait) }
+  expect game.tracks == 1
 }
 
 test "the turn that I escape on leaves a track too" {

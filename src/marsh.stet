@@ -8,7 +8,7 @@ const pond_count = 15
 const bank_percent = 55
 const tuft_percent = 9
 
-// Reeds are only scenery.
+// Reeds are dry land that softens a step.
 pub type Terrain = mud | reeds | water
 
 pub data Marsh { terrain: [Terrain; grid.area], gate: Spot, kite: Spot }

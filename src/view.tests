@@ -208,7 +208,7 @@ table key_for(action: Action) -> Str {
 }
 
 test "all through a night, the keys play the game and the messages say how it stands" {
-  (seed, ending) = each((u32(1), game.Status.escaped), (u32(3), game.Status.caught))
+  (seed, ending) = each((u32(3), game.Status.escaped), (u32(1), game.Status.caught))
   var app = in_marsh(seed), night = Game.new(seed)
   bot = Bot.new(night)
   while night.status() == :playing {
@@ -236,8 +236,8 @@ test "the warning says who's hunting, and W shows where the two share a spot" {
   set_time_limit(120s)
   var hunts = Set<(Bool, Bool)>(), meetings = 0
 
-  // They seldom meet, but they do in marsh 8.
-  for seed in 0..=8 {
+  // They seldom meet, but they do in marsh 20.
+  for seed in [0, 1, 2, 3, 4, 5, 6, 7, 8, 20] {
     var app = in_marsh(u32(seed), :fourth)
     bot = Bot.new(app.game)
     while app.game.turns < 200 {
@@ -275,8 +275,8 @@ const way_through_marsh_10 = "14d 3s 22d 11w 15a 2w 10a 3s 11a 7s"
 test "an escape's message gives my tracks and stars" {
   var app = in_marsh(10)
   screen = type_keys(edit app, spelled(way_through_marsh_10))
-  expect screen.contains("You slip out with your kite after 98 turns, with 46 tracks and 1 star.")
-  expect screen.contains("marsh 10    pebbles 3    turn 98    tracks 46")
+  expect screen.contains("You slip out with your kite after 98 turns, with 31 tracks and 1 star.")
+  expect screen.contains("marsh 10    pebbles 3    turn 98    tracks 31")
 }
 
 test "a small terminal follows my aim" {
@@ -497,7 +497,7 @@ test "before a night's first turn, q quits at once" {
 }
 
 test "once I'm caught or have escaped, q quits at once" {
-  (seed, ending) = each((u32(1), game.Status.escaped), (u32(3), game.Status.caught))
+  (seed, ending) = each((u32(3), game.Status.escaped), (u32(1), game.Status.caught))
   var sitting = Sitting.new(seed)
   bot = Bot.new(sitting.app.game)
   while sitting.app.game.status() == :playing {
@@ -532,7 +532,10 @@ test "a frog that would hop onto another lands where the kite lay" {
   (column, row) = find_on(screen, "@◆") else panic("I hold the kite")
   expect screen.contains("turn 41")
   expect sitting.app.game.player.next(:south) == sitting.app.game.marsh.kite
-  expect spot_text(screen, column, row + 1) == "g5" and spot_text(screen, column, row + 2) == "B9"
+
+  // My last step was a soft one, so the bullfrog has begun to count down.
+  expect sitting.app.game.marsh.terrain_at(sitting.app.game.player) == :reeds
+  expect spot_text(screen, column, row + 1) == "g5" and spot_text(screen, column, row + 2) == "B8"
 }
 
 // The two characters of the spot that starts at this column and row.
@@ -544,15 +547,47 @@ fn spot_text(screen: Str, column: Int, row: Int) -> Text {
 // The two characters of a spot of the marsh, on a screen of 80 by 24.
 fn marsh_text(screen: Str, x: Int, y: Int) -> Text { spot_text(screen, 1 + 2 * x, 2 + y) }
 
+test "a step onto reeds hushes only the frog beside me, and the next, onto mud, hushes them all" {
+  var sitting = Sitting.new(31)
+  soft = sitting.press("d")
+  expect marsh_text(soft, 1, 11) == "@ " and marsh_text(soft, 0, 10) == "p2"
+  expect marsh_text(soft, 3, 9) is "g " | "g♪"
+  expect marsh_text(soft, 3, 12) is "p " | "p♪" and marsh_text(soft, 1, 14) is "p " | "p♪"
+
+  loud = sitting.press("d")
+  expect marsh_text(loud, 2, 11) == "@ " and marsh_text(loud, 3, 9) == "g5"
+  for (x, y) in [(0, 10), (3, 12), (1, 14)] { expect marsh_text(loud, x, y) == "p2" }
+}
+
+test "two steps through reeds let a peeper behind me sing again" {
+  var sitting = Sitting.new(127)
+  for steps, behind in ["p2", "p1", "p♪"] {
+    screen = sitting.press("d")
+    expect marsh_text(screen, steps + 1, 7) == "@ " and screen.contains("turn {steps + 1} ")
+    expect marsh_text(screen, 0, 8) == behind and marsh_text(screen, 3, 8) == "p2"
+  }
+}
+
+test "reeds don't shelter a bullfrog from a pebble four spots away" {
+  var sitting = Sitting.new(8)
+  (home, target) = (grid.Spot { x: 3, y: 12 }, grid.Spot { x: 7, y: 12 })
+  for spot in [home, target] { expect sitting.app.game.marsh.terrain_at(spot) == :reeds }
+  expect marsh_text(sitting.press(""), 3, 12) is "B " | "B♪"
+
+  screen = sitting.press("tdddddddt")
+  expect sitting.app.game.ripples.map(ripple => ripple.at) == [target]
+  expect marsh_text(screen, 3, 12) == "B9"
+}
+
 test "an escape stays in view until Enter, and then a card leads to the next night" {
   var sitting = in_week(2)
   escaped = sitting.press(spelled(way_through_marsh_10))
-  expect flowed(escaped).contains(" week 2 night 1 marsh 10 chances 3 pebbles 3 turn 98 tracks 46 ")
-  expect escaped.contains("after 98 turns, with 46 tracks and 1 star.")
+  expect flowed(escaped).contains(" week 2 night 1 marsh 10 chances 3 pebbles 3 turn 98 tracks 31 ")
+  expect escaped.contains("after 98 turns, with 31 tracks and 1 star.")
   for key in ["r", "n"] { expect sitting.press(key) == escaped }
 
   card = sitting.press("\r")
-  expect card.contains("Night 1: marsh 10, 98 turns, 46 tracks, 1 star")
+  expect card.contains("Night 1: marsh 10, 98 turns, 31 tracks, 1 star")
   expect card.contains("1 star of 15, and 3 chances left")
   expect flowed(card).contains("Night 2 is in marsh 11, where 6 quiet turns will now be too many.")
   for key in ["r", "n", "d", " "] { expect sitting.press(key) == card }

@@ -3,21 +3,20 @@
 import fcntl, os, pty, select, struct, subprocess, termios
 
 # The carrying bot in src/balance.tests found these keys. Tuning the game may call for new ones.
-WAY_OUT = "sfsd..dddd..dddd..dddwdddddd..ssss..sddd..dddd..dddd..dd..dwwwwww..wwdwdsd..d"
-WAY_HOME = "s..sss..ssss..aaaa..aa..aaa..aaa..aaa..wwwwawaa..aaaaasaawa..asssa..www..aaaa..aawa..a"
+WAY_OUT = ".sfs..ddd..dddd..dddd..dwddddddss..ss..sddd..dddd..dddd..dddddd..www..wwww..wd"
+WAY_HOME = "ss..sss..sssa..aaa..aaaa..aaa..aaaa..wwwwww.saaaaaaaasaawaaaaa.a.aaawa..a"
 WEEK = [
-    "wwf..dddddddddddsssss..ddd..ddd..ddd..ddd..dww..wwww..wwd.d......dw..wddd..dddd..ddsss..ss"
-    "s..sssa..saaa..aaa..aaa..aaaa..aa..waa..aaaa..wwa..wwaaaaaaaaaasasaa",
-    "sfssdddddd..ddd..ddddd..ddd..dd..wwwww..ddd..ww..wdd..ddd..ddd..dds..sss..ddd..d..w..waa.."
-    "awwa..aaaaaaaaaa......dd.s..ss..saa..aa..s..sss..a..aa.dddw.wa..ssa..aaa..aaa..aaw..a..aaa"
-    "..aaa..awwa..a",
-    ".wddddd..ddddddsdsssddssddddddddd..sf.dddd..dddd..dddd..daw..aaa..aaaa..aaaaa...dddaaad..."
-    "aa..aaaaa..wwaaaaw.wwwdwws..saaaaa..aaaaa..aaasa",
-    ".wwf..dd..d..sdd..dsdswwdsddddddddsdsddd..ddd..ddddd..sss..ssd..ddd..ddd..d..www..wwa..aas"
-    "sssssssww..www..ww..waa..www..w..a..a..aaa..a..aaa..aa..aaaaaaaaa..aaa..aa..aaa..sasaa",
-    ".................w..wfww..wdd..dd..dd..d..ddd.aaaa..dd..a.a.w..wwwww....s..s..sssdddd..sds"
-    "wwwwdddddddssdsddddddddddssd..ddd..dss..dd..www..wwa..wwa..aaa..aa..aasssaaaaaaa..ass..a.."
-    "aaa..aaa..aww..a..aaa..a..ass..sss..aaa..aa",
+    "wwf..dddddddddddsssssd..d..dddd..ddd..ddd..dww..wwwwwwwwd..ddd..dddd..ddddsss..sss..sssa.."
+    "saaa..aaa..aaaa..aa..aaaw..aaa..aaaw..wawwa..aaaaaaaaasasaa",
+    ".sf..ssdddddd..ddd.d..ddd..d..ddd..dd..wwwwwd..dd.w.w.w..dddaaa..sw..dd..ddd..ddd..dds..ss"
+    "sd..dd..dw..waa..awwa..aa.aaa.saasssa..aaa..a..ssss..aaa..aaa..aaaa..waa..aa..aaaa..wwa..a",
+    "wdddddd..ddddsddsssssddddddfdddddsddddddd.ddd.d.d.daw.s.wassssaaaawwaww..aaa.aaaadddddw.w."
+    "w.daass.awwwawwwaaawwwaaaaaaassssads.asaaaawwaaaaaa.aasa",
+    "wwf..dddsdddsdssd.wwwd..sss..ddd..ddd..ddd.dddwdw.wsw.ws.ss..sdddddd..sssssd..ddd..dd..ddw"
+    "wddwwwwww.wwwaa.awaaa..aaaaaaasasaasaa..a..aaaa..aaaaaaaaaa.aasasaa",
+    ".wwf..ww..wdd..ddd..dd..ddd..dss..dddd..d..dwwd..ddd..ddwwwdd..dddd..sssssd..ddd..ds..sdd."
+    ".www..ww..aww...aa..aaaa..aawwwd.dddd..dss..saa..aa..aass..sssa..aaa.a..wwaaawaww.aa..sdss"
+    "ss..aaa..aaaw..waa..aaaa..sss..ss..aaa..aa",
 ]
 
 

@@ -131,7 +131,7 @@ fn frog_tile(frog: Frog) -> Tile {
 }
 
 // Light and silence have marks as well as colors, for a terminal that has none. Water always looks
-// like water, since it decides where the player can go.
+// like water, since it decides where the player can go, and reeds show beside a silence's mark.
 fn ground_at(game: Game, spot: Spot) -> Tile {
   if game.ripples.any(ripple => is_on_ring(ripple, spot)) {
     return Tile { text: if game.marsh.is_dry(spot) { "° " } else { "°≈" }, color: ripple_color }
@@ -140,8 +140,9 @@ fn ground_at(game: Game, spot: Spot) -> Tile {
   if game.marsh.is_dry(spot) {
     if is_lit(game, spot) { return Tile { text: "::", color: lantern_color } }
     if game.watch.quiet_turns(spot) is some(turns) {
-      if game.watch.misses_call_at(spot) { return Tile { text: "× ", color: alarm_color } }
-      if turns >= warning_turns { return Tile { text: "· ", color: warning_color } }
+      ground = if game.marsh.terrain_at(spot) == :reeds { "\"" } else { " " }
+      if game.watch.misses_call_at(spot) { return Tile { text: "×{ground}", color: alarm_color } }
+      if turns >= warning_turns { return Tile { text: "·{ground}", color: warning_color } }
     }
   }
 

@@ -6,7 +6,7 @@ import ./nights { Night }
 // The color behind a spot, which is all that shows light and silence on water or under a figure.
 type Glow = lamplight | red | amber | dark | song | splash
 
-// A spot as a player would read it. All water reads as "≈≈", and reeds read as mud.
+// A spot as a player would read it. All water reads as "≈≈", and all bare reeds as `""`.
 data Look { text: Text, glow: Glow }
 
 fn squared_distance(one: Spot, other: Spot) -> Int {
@@ -65,11 +65,12 @@ fn expected_text(game: Game, spot: Spot) -> Text {
 
   if has_ring { return "° " }
 
+  is_reeds = game.marsh.terrain_at(spot) == :reeds
   match expected_glow(game, spot) {
     :lamplight => "::"
-    :red => "× "
-    :amber => "· "
-    else => "  "
+    :red => if is_reeds { `×"` } else { "× " }
+    :amber => if is_reeds { `·"` } else { "· " }
+    else => if is_reeds { `""` } else { "  " }
   }
 }
 
@@ -96,7 +97,7 @@ fn read_marsh(game: Game, aim: Spot? = none) -> List<Look> {
     (left, right) = (cells[2 * index], cells[2 * index + 1])
     text: Text = match "{left.0}{right.0}" {
       "~≈" | "≈~" => "≈≈"
-      "\"," | " \"" => "  "
+      "\"," | " \"" => `""`
       other => other
     }
 
@@ -127,7 +128,7 @@ test "every spot shows what's there, on every turn of some whole nights" {
     expect texts.has(text)
   }
 
-  expect texts.has("A ") and texts.has("A!")
+  expect texts.has("A ") and texts.has("A!") and texts.has(`×"`) and texts.has(`·"`)
   expect squared_distances.has(9 * 9 + 3 * 3) and squared_distances.has(9 * 9 + 4 * 4)
 }
 
@@ -138,6 +139,16 @@ test "my aim shows just the spots that the splash would reach" (aim: Spot) {
     expect look.text == if spot == aim { "><" } else { expected_text(game, spot) }
     expect look.glow == if distance(aim, spot) <= 4 { :splash } else { expected_glow(game, spot) }
   }
+}
+
+test "reeds beside a mark take its color" {
+  var game = Game.new(90), frame = Frame.new((2 * grid.width, grid.height))
+  for _ in 0..6 { game.play(:walk(:east)) }
+  draw(edit frame, game, none)
+
+  (text, color) = each((`×"`, alarm_color), (`·"`, warning_color))
+  runs = frame.runs().flat_map(row => row.filter(run => run.text.contains(text)))
+  expect not runs.is_empty() and runs.all(run => run.style.color == color)
 }
 
 // The color of the letters and of the background, as a terminal with this palette gets them.

@@ -568,6 +568,13 @@ test "two steps through reeds let a peeper behind me sing again" {
   }
 }
 
+test "reeds show beside the marks of a silence" {
+  var sitting = Sitting.new(90)
+  screen = sitting.press("dddddd")
+  expect marsh_text(screen, 3, 12) == `×"` and marsh_text(screen, 2, 9) == `·"`
+  expect marsh_text(screen, 2, 10) == "· "
+}
+
 test "reeds don't shelter a bullfrog from a pebble four spots away" {
   var sitting = Sitting.new(8)
   (home, target) = (grid.Spot { x: 3, y: 12 }, grid.Spot { x: 7, y: 12 })

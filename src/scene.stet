@@ -22,7 +22,7 @@ const gate_color: Color = :rgb(225, 190, 140)
 pub const ripple_color: Color = :rgb(170, 215, 255)
 const splash_glow: Color = :rgb(34, 56, 104)
 const water_color: Color = :rgb(75, 125, 210)
-const reed_color: Color = :rgb(62, 98, 68)
+pub const reed_color: Color = :rgb(62, 98, 68)
 
 pub table letter(species: Species) -> Str {
   :peeper     => "p"

@@ -351,6 +351,12 @@ fn help_lines(night: Night) -> List<Line> {
   lines += [
     blank,
     [
+      plain("Reeds "),
+      bold("\"", scene.reed_color),
+      plain(" soften a step, so it hushes only frogs within "),
+      plain("{frogs.soft_step_radius}, and not {frogs.footstep_radius}."),
+    ],
+    [
       plain("The warden "),
       bold("W", scene.lantern_color),
       plain(" sees only what's {sight}, but he listens. When a patch "),

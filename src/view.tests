@@ -290,6 +290,13 @@ test "the rules all show at 80 by 24, in paragraphs" {
   expect lines.count(line => line.is_blank()) == 4
 }
 
+test "the rules say what reeds do, and need no scrolling on any night" {
+  var app = App.new(0, each(Night.all))
+  rules = type_keys(edit app, "")
+  expect rules.contains(`Reeds " soften a step, so it hushes only frogs within 1, and not 3.`)
+  expect rules.contains(title) and rules.contains("Quit.")
+}
+
 test "on a small terminal, I can scroll down to the last of the rules" {
   expect screen_after("?" + "\x1b[B".repeat(30), (60, 16)).contains("Quit.")
 }

@@ -55,7 +55,7 @@ What's said of the warden goes for his apprentice too.
   turn fresher. He drops one as soon as a call fills it.
 - He stops listening for a spot once his lantern has been over it, or if he steps within 3 of where
   its last call came from before it has had 4 quiet turns. He listens again after the next call
-  there. So his wake is a hiding place.
+  there. So his wake is a hiding place, even in reeds.
 - He blames his boots for such a short pause whoever caused it, so that can excuse a gap of yours, or
   a carried frog's, as on turn 8 of `dddddddd` in marsh 206 on night 1.
 - Very rarely he hunts a silence of his own making, when frogs that he hushed come back and crowd a

@@ -35,6 +35,8 @@ caught if a turn ends with you in his lantern's reach.
 
 - **Wait** near peepers, and they'll fill your gap. Try three steps and two waits, or two
   and two when 6 turns are too quiet.
+- **Creep through reeds** `"`. A step onto them hushes only the frogs within 1, so two such steps can
+  do the work of two waits. They soften the warden's steps too, and don't hide you from his lantern.
 - **Carry** a singer, which doesn't feel footsteps. The kite takes both hands, though.
 - **Toss** a pebble among timid frogs, and he'll go and search the wrong silence.
 
@@ -80,7 +82,9 @@ apart from the line about quitting.
 **The frogs**
 - Every marsh starts with all three species.
 - A disturbed frog is silent until the last of its species' undisturbed turns, and calls on that one.
-- Your footsteps and theirs hush frogs by the same rule. Only footsteps, ripples and handling disturb one.
+- Your footsteps and theirs hush frogs by the same rule. A step onto reeds disturbs just the frogs
+  within 1, and any other step those within 3, but never one that you carry. Only footsteps, ripples
+  and handling disturb a frog.
 - Neighbors call together only if both are due back on that turn, and a frog that's ready stays
   silent only for a neighbor's call.
 - A frog that you carry is where you are, and every other frog stays put. You carry at most one, and
@@ -122,20 +126,20 @@ apart from the line about quitting.
   aim move on the screen.
 - The options, the cards and the keys between nights. A bot wins two whole weeks, and one of them is
   played again in the built program.
-- That a marsh has the same land and frogs on every night.
+- That a marsh has the same land and frogs on every night, and that 200 marshes still have the land,
+  reeds and frogs that they had while reeds were only scenery.
 - The question that `q` asks. Each key is tried in mid-crossing, between nights and at the question,
   and going back has to leave the screen as it was.
 - That no words are cut off on a terminal of 20 by 12, or in practice on a larger one, and that
   nothing in the marsh gets the color of its background on one with 16 or 256 colors.
-- The numbers that the proofs take from the code: each species' count, how far a footstep is felt,
-  and which frogs are neighbors.
+- The numbers that the proofs take from the code: each species' count, and which frogs are neighbors.
 - That a frog takes a breath after a call, and that the neighbor who has waited longest calls first.
 - That nobody hunts in the first 60 turns if you keep still, and that each man has strolls of his own.
   Very rarely a man hunts a silence that he made himself, and a stroll can bring him beside you.
 - Their walk from their posts in the few turns before you arrive, which doesn't depend on where the gate is.
 - That a marsh has ponds, and that an undisturbed chorus's pauses are short.
-- The balance. Over 100 marshes, a simple bot that runs and dodges loses most, one that also waits
-  does better, and one that also carries a peeper does best. That one wins fewer on each night than on
-  the night before. Nothing shows that every marsh can be won.
+- The balance. Over 200 marshes, a simple bot that runs and dodges loses just over half, one that also
+  waits does better, and one that also carries a peeper does best. Over 100, that one wins fewer on each
+  night than on the night before. None of them seeks out reeds. Nothing shows that every marsh can be won.
 
 Indexes and arithmetic that the compiler couldn't prove safe are checked as the game runs.

@@ -288,6 +288,7 @@ fn remember(night: Night, before: Memory?, spot: Spot, calls: [Spot], steps: [Sp
 
 // They stop wondering about a spot once either has searched it, or if his boots come by its frog
 // during what could be a usual pause. Otherwise they would chase their own silences all night.
+// They go by calls and not by the ground, so they blame a soft step as far as any other.
 fn explains_silence(night: Night, step: Spot, spot: Spot, memory: Memory) -> Bool {
   step.is_within(night.reach, spot)
     or (memory.quiet_turns <= usual_pause and step.is_within(frogs.footstep_radius, memory.caller))

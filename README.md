@@ -63,21 +63,25 @@ An escape earns three stars for up to 15 tracks, two for up to 30, and otherwise
 ## What's proved
 
 These hold for every marsh, on all five nights, and for every turn that you play, as long as the turn
-doesn't crash. The proofs stop at the rules of play, and say nothing about the screen or the keys,
-apart from the line about quitting.
+doesn't crash. The proofs cover the rules of play. That the screen shows them rightly, and that each
+key does what it should, is only tested, apart from the line about quitting. The proofs also take
+three things from the code, which are only tested: each species' count, which frogs are neighbors,
+and which ground is dry.
 
 **The warden and his apprentice**
-- The apprentice is out on just the last three nights. The warden is given the same post in every
-  marsh, and the apprentice one that's 8 spots west of it. Their next moves and all that they remember
-  come from their last state and that turn's calls. Where you are matters only through the frogs.
-- A call fills the spots within 3, and they then count their quiet turns. They give a count up only
-  when either lantern passes over the spot, or when either man steps within 3 of where its last call
-  came from before it has had 4 quiet turns. After that, only a call or a lantern ends it.
-- A spot whose count has reached the night's limit falls to whoever is fewer steps from it, and to the
-  warden on a tie. So somebody is always hunting while there is one, and they never hunt the same spot.
-- A man hunts exactly when a spot falls to him, and takes up to two steps straight toward one of his:
-  the nearest, with each quiet turn counting as two more steps. Otherwise he strolls a step toward a
-  call that he heard, or stands still if he hears none or is already there.
+- The apprentice is out on just the last three nights. Each man sets out from the same spot in every
+  marsh, shortly before you arrive.
+- They never cheat. All that they learn in a turn is where its calls came from, so where you are
+  matters only through the frogs.
+- A call fills the spots within 3, and the men count each spot's quiet turns from its last call. They
+  stop counting only if a lantern passes over the spot, or if they blame their own boots. They do that
+  when either man steps within 3 of where that call came from, before the spot has had 4 quiet turns.
+- A spot is too quiet once its count reaches the night's limit. It's left to the man who is fewer
+  steps from it, or to the warden on a tie. So somebody is hunting whenever a spot is too quiet, and
+  the two never hunt the same spot.
+- A man hunts exactly when such a spot is left to him, at up to two steps a turn. He heads straight
+  for the nearest of his spots, but counts each one as two steps farther for every turn that it has
+  been quiet. Otherwise he strolls a step a turn toward a call that he heard, if there is one.
 
 **The frogs**
 - Every marsh starts with all three species.
@@ -85,14 +89,14 @@ apart from the line about quitting.
 - Your footsteps and theirs hush frogs by the same rule. A step onto reeds disturbs just the frogs
   within 1, and any other step those within 3, but never one that you carry. Only footsteps, ripples
   and handling disturb a frog.
-- Neighbors call together only if both are due back on that turn, and a frog that's ready stays
-  silent only for a neighbor's call.
+- Neighbors call together only if both finish their counts on that turn. A frog that isn't hushed,
+  and didn't call last turn, stays silent only if a neighbor is calling.
 - A frog that you carry is where you are, and every other frog stays put. You carry at most one, and
   none with the kite. You pick up the nearest one beside you, and keep it until you put it down or
   take the kite.
 - A frog that you aren't carrying never shares a spot with another such frog, the gate or the lost
-  kite. You can put one down anywhere but on the gate or another frog. When you take the kite, it
-  hops off where you last stood, or where the kite lay if there's no room for it there.
+  kite. You can put one down anywhere but on the gate or another frog. When you take the kite, your
+  frog hops off where you last stood, or if there's no room there, where the kite lay.
 - A throw uses one of your three pebbles. Its ripples disturb the frogs within 4 for exactly 8 turns,
   whatever else you throw.
 
@@ -100,9 +104,9 @@ apart from the line about quitting.
 - You start at the gate. From anywhere that you can get to, there's a dry way to the kite and back to
   the gate, and no step onto dry land is refused while the night lasts. That doesn't say that you can
   always get past the men.
-- You're caught exactly when a turn ends with you in the reach of either lantern, unless you've
-  escaped, which is being at the gate with the kite. You never start out caught. You get the kite only
-  by stepping onto it.
+- You get the kite only by stepping onto it, and you escape exactly when you're at the gate with it.
+  Otherwise you're caught exactly when a turn ends with you in the reach of either lantern. You never
+  start out caught.
 - You start with no tracks, and leave one on exactly the turns that end with a too-quiet spot within 4.
 - You move only by a step onto dry land, in the direction that was asked for. An action is accepted
   exactly when the rules allow it, and one that's refused changes nothing.
@@ -113,10 +117,11 @@ apart from the line about quitting.
 - It starts with three chances. Until it's over, only the turn that ends a crossing changes the score.
   An escape adds one night with its marsh, turns and tracks, and leaves the earlier nights and your
   chances alone. A catch costs one chance, and leaves your nights alone.
-- A crossing can't be restarted before its end, or carried on after it. The next one starts at the
-  gate with three pebbles, by the rules of the first night that you haven't won, and there's none
-  after the fifth escape or the third catch until a fresh week starts.
-- A night's stars follow from its tracks, with the limits above. Adding them up is only tested.
+- A crossing can't be restarted before its end, or carried on after it. Each starts at the gate with
+  three pebbles, by the rules of the first night that you haven't won. A week has no more crossings
+  after its fifth escape or third catch.
+- Up to 15 tracks are worth three stars, up to 30 two, and more than that one. That each night is
+  given the stars for its own tracks, and that they're added up rightly, is only tested.
 - Night K has the marsh number 5N + K − 1, wrapped. That you're then put in that marsh is only tested.
 
 ## What's only tested
@@ -132,11 +137,10 @@ apart from the line about quitting.
   and going back has to leave the screen as it was.
 - That no words are cut off on a terminal of 20 by 12, or in practice on a larger one, and that
   nothing in the marsh gets the color of its background on one with 16 or 256 colors.
-- The numbers that the proofs take from the code: each species' count, and which frogs are neighbors.
 - That a frog takes a breath after a call, and that the neighbor who has waited longest calls first.
 - That nobody hunts in the first 60 turns if you keep still, and that each man has strolls of his own.
   Very rarely a man hunts a silence that he made himself, and a stroll can bring him beside you.
-- Their walk from their posts in the few turns before you arrive, which doesn't depend on where the gate is.
+- That the men's walk in the few turns before you arrive doesn't depend on where the gate is.
 - That a marsh has ponds, and that an undisturbed chorus's pauses are short.
 - The balance. Over 200 marshes, a simple bot that runs and dodges loses just over half, one that also
   waits does better, and one that also carries a peeper does best. Over 100, that one wins fewer on each

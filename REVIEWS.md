@@ -38,3 +38,34 @@ the rules that must always hold.
   and a man more than 9 spots off isn't drawn. So a player who waits there isn't told that he's
   coming. In marsh 0 the warden is hunting, with no word of it, after
   `wddssdddf..ddddddwd..ddd...ddd..dd..dddd..ddsdd..dddd..dddd....`.
+
+## 2027-01-08, at b4fb98f
+
+No new bug. This review looked where the first one didn't. The code hasn't changed since, so that
+one's bug and gaps still stand.
+
+### What I tried
+- In the built program: SIGTERM, SIGHUP, SIGINT and SIGQUIT while it asks about quitting, which all put
+  the terminal back. Closing the terminal ends the game, even with SIGHUP ignored. Ctrl-Z while aiming,
+  a resize and then `fg` keep the crossing and the aim. Piped input or output is refused.
+- 27 odd inputs, such as other terminals' arrows and keypads, mouse reports, a terminal's replies, cut
+  escape sequences and bad UTF-8. None took a turn by mistake, or swallowed the next key.
+- Terminals of 0 by 0 and 2000 by 1000, and the backgrounds in 256 colors, 16 colors and none.
+- A week on terminals larger than 20 by 12, which README.md leaves untested: six screens of the marsh
+  and two cards, at every width from 20 to 81 and five heights from 12 to 24. No word was lost.
+- Through the rules' code: 7,500 crossings over all five nights, of random steps, throws, and frogs
+  picked up and put down, and then up to 200 turns of keeping still. Nothing crashed. No frog called
+  twice running, and none gave way to one that had waited less, unless that one was due back. No man
+  got stuck hunting his own spot, and the men hunted for at most 19 of the turns that I kept still.
+- 200,000 marshes from the whole range of numbers. Each has ponds and at least 55 frogs, and once its
+  chorus has settled, no undisturbed frog paused for more than 3 turns.
+
+### Named gaps, for the owner to decide
+- **On a very small terminal, a man can catch me from off the screen.** The marsh scrolls, but at 20 by
+  12 a week's heading and the hunting warning leave it four rows, and only one is below me. With
+  `--week 26`, Enter and `da` seven times, neither the warden nor his light is in view, though he's
+  three rows down and shows at 80 by 24. The next `d` gets me caught, and costs a chance. That's how
+  3 of 78 catches went when I paced like this in weeks 0 to 79. The warning does show.
+- **Without color, a track can come with no `×` in sight,** since too-quiet water only changes color,
+  and a frog covers its mark. With `NO_COLOR=1` and `--marsh 51`, Enter and `ddddsddwddd` leave a track
+  with no `×` in the marsh. It's rare: 1 of 244 tracks in a short walk through each of marshes 0 to 59.

@@ -279,6 +279,40 @@ test "an escape's message gives my tracks and stars" {
   expect screen.contains("marsh 10    pebbles 3    turn 98    tracks 31")
 }
 
+// In marsh 0, the last step takes the kite, on turn 59.
+const way_to_the_kite = "wddssdddf..ddddddwd..ddd...ddd..dd..dddd..ddsdd..dddd..dddd"
+const kite_message = "The kite! It takes both hands. Now get back to the gate."
+const warden_warning = "Too quiet! The warden is striding toward a silence."
+
+test "while I wait where the kite lay, its message gives way to the warning" {
+  var app = in_marsh(0)
+  _ = type_keys(edit app, way_to_the_kite)
+  for turn in 59..=68 {
+    lines = type_keys(edit app, "").lines()
+    expect lines[0].contains("turn {turn} ")
+    expect lines[21].trim() == if 63 <= turn <= 67 { warden_warning } else { kite_message }
+    app.wait()
+  }
+}
+
+test "I'm warned on the very turn that I take the kite" {
+  var app = in_marsh(0)
+  _ = type_keys(edit app, way_to_the_kite.trim_suffix("d") + "adad")
+  expect not app.game.has_kite
+
+  screen = type_keys(edit app, "d")
+  expect app.game.has_kite and app.game.watch.warden.is_hunting()
+  expect screen.contains(warden_warning)
+}
+
+test "a refused key and aiming keep their own messages while a man hunts" {
+  var app = in_marsh(0)
+  (key, own) = each(("f", "The kite takes both hands."), ("t", "Aim at timid frogs"))
+  screen = type_keys(edit app, "{way_to_the_kite}....{key}")
+  expect app.game.watch.warden.is_hunting()
+  expect screen.contains(own) and not screen.contains("Too quiet!")
+}
+
 test "a small terminal follows my aim" {
   expect screen_after("t" + "d".repeat(12), (20, 9)).contains("><")
 }

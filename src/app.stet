@@ -29,6 +29,11 @@ pub type App {
     keeps_score(old self, self) and keeps_crossing(old @game, @game)
   }
 
+  // No aim or refusal outlasts a turn, where its message would hide a warning.
+  claim every pub method {
+    if @game.turns != old @game.turns { @aim is none and @refusal is none }
+  }
+
 // Only the turn that ends a crossing changes the score: an escape adds its night, and a catch costs
 // a chance. Nothing else does, until the week is over and a fresh one starts.
 spec fn keeps_score(before: App, after: App) -> Bool {

@@ -206,6 +206,11 @@ fn footer(app: App, columns: Size) -> List<Line> {
 }
 
 fn message(app: App) -> Run {
+  // While a man hunts, only a refused key or my aim can take the warning's place.
+  claim if app.game.status() == :playing and app.game.watch.any_man(man => man.is_hunting()) {
+    app.refusal is not none or app.aim is not none or result.text.starts_with("Too quiet!")
+  }
+
   turns = app.game.turns.with_noun("turn", "turns")
   match app.game.status() {
     :escaped => {

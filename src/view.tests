@@ -220,10 +220,9 @@ test "all through a night, the keys play the game and the messages say how it st
     expect screen.contains("Caught after") == (night.status() == :caught)
     expect screen.contains("r try this marsh again") == (night.status() != :playing)
 
-    is_at_kite = night.player == night.marsh.kite
-    expect screen.contains("The kite!") == is_at_kite
-    expect screen.contains("Too quiet!")
-      == (night.status() == :playing and night.watch.warden.is_hunting() and not is_at_kite)
+    is_hunted = night.status() == :playing and night.watch.warden.is_hunting()
+    expect screen.contains("Too quiet!") == is_hunted
+    expect screen.contains("The kite!") == (night.player == night.marsh.kite and not is_hunted)
 
     expect not (night.has_kite and screen.contains("Fetch your kite"))
     expect type_keys(edit app, "", (30, 9)).contains("@")
@@ -243,7 +242,6 @@ test "the warning says who's hunting, and W shows where the two share a spot" {
     while app.game.turns < 200 {
       screen = type_keys(edit app, key_for(bot.choose(app.game)))
       if app.game.status() != :playing { break }
-      if app.game.player == app.game.marsh.kite { continue }  // The kite has its own message.
 
       warden = app.game.watch.warden
       apprentice = app.game.watch.apprentice else panic("he's out on the fourth night")
@@ -420,7 +418,11 @@ fn Sitting.of(app: App, size: (Int, Int)) -> Sitting {
 // Returns the text on the screen after these keys.
 fn Sitting.press(edit self, keys: Str) -> Text {
   @session.send_keys(keys, uses_alt: false)
-  @session.render((edit provider) => with ui.View = edit provider { show(edit @app) }).text()
+  @screen().text()
+}
+
+fn Sitting.screen(edit self) -> Frame {
+  @session.render((edit provider) => with ui.View = edit provider { show(edit @app) })
 }
 
 test "brushing q in mid-crossing asks first" {
@@ -851,5 +853,50 @@ test "whatever I press, my chances are three less my catches, on a screen of any
 
     week = sitting.app.week else panic("it's a week")
     expect week.chances == 3 - catches and week.wins.is_empty()
+  }
+}
+
+// Checks what the screen has to say of the men, after a turn that leaves me playing.
+fn expect_danger_to_show(night: Game, screen: Frame) {
+  words = flowed(screen.text())
+  expect words.contains(" Too quiet! ") == night.watch.any_man(man => man.is_hunting())
+  expect words.contains(" warden ") == night.watch.warden.is_hunting()
+  expect words.contains(" apprentice ") == (night.watch.apprentice?.is_hunting() == true)
+}
+
+// What I may do in place of the bot's move. Each takes one turn, or is refused.
+table Whim | keys: Str {
+  frog     | "f"
+  pebble   | "tt"
+  north    | "w"
+  west     | "a"
+}
+
+test "after any turn, a terminal of any size shows the danger that I'm in" (
+  number: u32,
+  night: Night?,
+  columns: Columns,
+  rows: Rows,
+  whims: List<Whim>,
+) {
+  set_time_limit(240s)
+  start = if night is some(practice) { App.new(number, practice) } else { App.for_week(number) }
+  var sitting = Sitting.of(start, (columns, rows)), waits_at_kite = 0
+  bot = Bot.new(start.game)
+  for move in 0..200 {
+    before = sitting.app.game
+    if move % 10 == 0 and whims.get(move / 10) is some(whim) {
+      _ = sitting.press(whim.keys)
+    } else if before.player == before.marsh.kite and waits_at_kite < 10 {
+      // The bot never waits long where the kite lay, as a player might.
+      waits_at_kite += 1
+      _ = sitting.press(" ")
+    } else {
+      _ = sitting.press(key_for(bot.choose(before)))
+    }
+
+    after = sitting.app.game
+    if after.status() != :playing { return }
+    if after.turns > before.turns { expect_danger_to_show(after, sitting.screen()) }
   }
 }

@@ -26,6 +26,8 @@ These hold on all five nights, with that night's numbers.
 11. A step onto reeds disturbs every frog within 1 that I'm not carrying, and no other. Any other
     step does so within 3. Only the spot that it lands on counts, whatever hides its reeds.
 12. Every marsh keeps the land, reeds and frogs that it had before reeds softened a step.
+13. After any turn that leaves me playing, on any terminal from 20 by 12 up, I'm told if a man is
+    hunting.
 
 ## Other rules that a player would notice
 What's said of the warden goes for his apprentice too.
@@ -77,7 +79,8 @@ What's said of the warden goes for his apprentice too.
   asks, every key but `y`, `n`, Esc and Ctrl-C does nothing, even `q` and Ctrl-Z.
 - Reaching the gate with the kite wins, even if the warden is beside it.
 - Waiting or pressing `f` while aiming puts the pebble away, and then acts as usual.
-- While you stand where the kite lay, its message shows in place of the warning that he's hunting.
+- While you stand where the kite lay, its message shows only if nobody is hunting. A refused key and
+  aiming show their own messages in place of the warning.
 - A narrow terminal leaves out the title, the legend and most of the keys. `?` shows the rules.
 - A soft step takes one turn. Reeds don't hide you from a lantern, shelter a frog from a pebble or
   excuse a track.

@@ -64,9 +64,9 @@ An escape earns three stars for up to 15 tracks, two for up to 30, and otherwise
 
 These hold for every marsh, on all five nights, and for every turn that you play, as long as the turn
 doesn't crash. The proofs cover the rules of play. That the screen shows them rightly, and that each
-key does what it should, is only tested, apart from the line about quitting. The proofs also take
-three things from the code, which are only tested: each species' count, which frogs are neighbors,
-and which ground is dry.
+key does what it should, is only tested, apart from the lines about quitting and the screen. The
+proofs also take three things from the code, which are only tested: each species' count, which frogs
+are neighbors, and which ground is dry.
 
 **The warden and his apprentice**
 - The apprentice is out on just the last three nights. Each man sets out from the same spot in every
@@ -123,6 +123,10 @@ and which ground is dry.
 - Up to 15 tracks are worth three stars, up to 30 two, and more than that one. That each night is
   given the stars for its own tracks, and that they're added up rightly, is only tested.
 - Night K has the marsh number 5N + K − 1, wrapped. That you're then put in that marsh is only tested.
+
+**The screen**
+- After any turn that leaves you playing and a man hunting, the message is a "Too quiet!" warning.
+  That it names the right man, and that it fits on the terminal, is only tested.
 
 ## What's only tested
 

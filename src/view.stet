@@ -237,13 +237,13 @@ table warning(warden_hunts: Bool, apprentice_hunts: Bool) -> Str? {
 }
 
 fn advice(night: Game) -> Run {
-  if night.has_kite and night.player == night.marsh.kite {
-    return bold("The kite! It takes both hands. Now get back to the gate.", scene.kite_color)
-  }
-
   if warning(night.watch.warden.is_hunting(), night.watch.apprentice?.is_hunting() == true)
       is some(text) {
     return plain(text, scene.alarm_color)
+  }
+
+  if night.has_kite and night.player == night.marsh.kite {
+    return bold("The kite! It takes both hands. Now get back to the gate.", scene.kite_color)
   }
 
   if night.chorus.carried() is some(frog) {

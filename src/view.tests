@@ -856,6 +856,35 @@ test "whatever I press, my chances are three less my catches, on a screen of any
   }
 }
 
+fn last_line(screen: Str) -> Text { screen.trim().lines().last()?.trim() else "" }
+
+test "the line of keys gives way to a man who's near, but has scrolled out of view" {
+  var sitting = in_week(26, (20, 12))
+  expect last_line(sitting.press("da".repeat(4))) == "? help   q quit"
+
+  // The heading has four rows, and so has the marsh.
+  lines = sitting.press("da".repeat(3)).lines()
+  expect lines[3].contains("tracks")
+  expect flowed(lines[8..11].join(" ")) == flowed(warden_warning)
+  expect lines[11].trim() == "W →1 ↓3"
+
+  var wide = in_week(26)
+  expect last_line(wide.press("da".repeat(7))).starts_with("arrows creep")
+}
+
+test "the warden is listed before the apprentice, and neither while I aim" {
+  var sitting = Sitting.of(App.new(23, :third), (20, 12))
+  expect last_line(sitting.press("dddddd")) == "W →8 ↓1  A →5 ↓6"
+  expect flowed(sitting.press("t")).ends_with(" arrows aim t throw esc cancel ")
+  expect last_line(sitting.press("\x1b")) == "W →8 ↓1  A →5 ↓6"
+}
+
+test "a man who's in view isn't listed" {
+  var sitting = Sitting.of(App.new(43, :third), (20, 12))
+  screen = sitting.press("dddddddd")
+  expect screen.contains("W") and last_line(screen) == "A →3 ↓7"
+}
+
 // Checks what the screen has to say of the men, after a turn that leaves me playing.
 fn expect_danger_to_show(night: Game, screen: Frame) {
   words = flowed(screen.text())

@@ -768,9 +768,16 @@ fn expect_marsh_to_fit(app: App) {
   lines = type_keys(edit shown, "").lines()
   expect lines[20].is_blank() and lines[2..20].all(line => not line.is_blank())
 
-  small = flowed(type_keys(edit shown, "", (20, 12)))
+  var sitting = Sitting { app, session: ui.Session.new((20, 12)) }
+  screen = sitting.screen()
+  small = flowed(screen.text())
   expect small.contains(flowed("{lines[0].trim().trim_prefix(title)} {lines[1]}"))
-  expect small.contains(flowed(lines[21])) and small.contains("@") and small.contains(" q quit ")
+  expect small.contains(flowed(lines[21])) and small.contains("@")
+  if app.game.status() == :playing {
+    expect_danger_to_show(app.game, screen)
+  } else {
+    expect small.contains(" q quit ")
+  }
 }
 
 // Checks that a card or the rules show whole at 80 by 24, and can all be read at 20 by 12.
@@ -885,12 +892,72 @@ test "a man who's in view isn't listed" {
   expect screen.contains("W") and last_line(screen) == "A →3 ↓7"
 }
 
+// Where a man is, counting spots from me.
+data Sighting { letter: Char, east: Int, south: Int }
+
+// The men whose letters show in the marsh. Lamplight tells those from the letters of words.
+fn men_in_marsh(screen: Frame) -> List<Sighting> {
+  (my_column, my_row) = find_on(screen.text(), "@") else panic("I'm on the screen")
+  var men = List<Sighting>()
+  for row, runs in screen.runs() {
+    var column = 0
+    for run in runs {
+      for letter in run.text.chars {
+        if letter is 'W' | 'A' and run.style.background != scene.night {
+          men.push(Sighting { letter, east: (column - my_column) / 2, south: row - my_row })
+        }
+
+        column += 1
+      }
+    }
+  }
+
+  men
+}
+
+// The men who are listed in place of the keys.
+fn men_listed(screen: Frame) -> List<Sighting> {
+  line = last_line(screen.text())
+  if line.ends_with("? help   q quit") { return [] }
+
+  line.split_text("  ").map(entry => {
+    Sighting {
+      letter: entry.char_list()[0],
+      east: count_after(entry, "→") - count_after(entry, "←"),
+      south: count_after(entry, "↓") - count_after(entry, "↑"),
+    }
+  })
+}
+
+fn count_after(entry: Str, arrow: Str) -> Int {
+  (_, some(rest)) = entry.cut_text(arrow) else return 0
+  rest.cut(' ').0.to_int() else panic("a number follows an arrow")
+}
+
+// The men who are within 9 of me, to the nearest whole spot.
+fn men_near(night: Game) -> List<Sighting> {
+  var men: List<(Char, grid.Spot)> = [('W', night.watch.warden.at)]
+  if night.watch.apprentice is some(apprentice) { men.push(('A', apprentice.at)) }
+  men
+    .map(((letter, at)) => {
+      Sighting { letter, east: at.x - night.player.x, south: at.y - night.player.y }
+    })
+    .filter(man => 4 * (man.east * man.east + man.south * man.south) < 19 * 19)
+}
+
 // Checks what the screen has to say of the men, after a turn that leaves me playing.
 fn expect_danger_to_show(night: Game, screen: Frame) {
   words = flowed(screen.text())
   expect words.contains(" Too quiet! ") == night.watch.any_man(man => man.is_hunting())
   expect words.contains(" warden ") == night.watch.warden.is_hunting()
   expect words.contains(" apprentice ") == (night.watch.apprentice?.is_hunting() == true)
+
+  // Each man who's near shows in the marsh or else is listed, and nobody else does either. Where
+  // the two share a spot, the W in the marsh stands for both.
+  (near, drawn) = (men_near(night), men_in_marsh(screen))
+  unseen = near.filter(man => not drawn.has(man) and not drawn.has(Sighting { ..man, letter: 'W' }))
+  expect drawn.all(man => near.has(man))
+  expect men_listed(screen) == unseen
 }
 
 // What I may do in place of the bot's move. Each takes one turn, or is refused.

@@ -27,7 +27,8 @@ These hold on all five nights, with that night's numbers.
     step does so within 3. Only the spot that it lands on counts, whatever hides its reeds.
 12. Every marsh keeps the land, reeds and frogs that it had before reeds softened a step.
 13. After any turn that leaves me playing, on any terminal from 20 by 12 up, I'm told if a man is
-    hunting.
+    hunting, and I can see where each man within 9 of me is.
+14. Nothing on the screen gives away where a man farther than 9 is, but the hole that he makes.
 
 ## Other rules that a player would notice
 What's said of the warden goes for his apprentice too.
@@ -81,6 +82,8 @@ What's said of the warden goes for his apprentice too.
 - Waiting or pressing `f` while aiming puts the pebble away, and then acts as usual.
 - While you stand where the kite lay, its message shows only if nobody is hunting. A refused key and
   aiming show their own messages in place of the warning.
+- The line that says where the men are also shows under a refused key's message. A man whose letter
+  is out of view is listed even if his `!` or his light shows, and two on one spot are both listed.
 - A narrow terminal leaves out the title, the legend and most of the keys. `?` shows the rules.
 - A soft step takes one turn. Reeds don't hide you from a lantern, shelter a frog from a pebble or
   excuse a track.

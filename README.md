@@ -13,6 +13,10 @@ singing.
 It fits 80 by 24, and looks best in true color. On a smaller terminal the marsh scrolls to follow
 you, and the up and down keys scroll the rules and the cards.
 
+If a man is within 9 spots of you but has scrolled out of view, the line of keys gives way to where he
+is. `W →8 ↓1  A ↑6` means that the warden is 8 spots east of you and 1 south, and that his apprentice
+is 6 north. `←` is west. The keys work as ever, and their line comes back while you aim.
+
 ## How to play
 
 | Key | What it does |
@@ -133,6 +137,8 @@ are neighbors, and which ground is dry.
 - The screen and the keys. Every spot that's drawn is compared with a plain model through eleven
   crossings that cover all five nights, and each direction key is checked against where you or your
   aim move on the screen.
+- That after each turn, on terminals from 20 by 12 to 84 by 26, every man within 9 shows in the marsh
+  or in place of the keys, at his true spot, and that no other does.
 - The options, the cards and the keys between nights. A bot wins two whole weeks, and one of them is
   played again in the built program.
 - That a marsh has the same land and frogs on every night, and that 200 marshes still have the land,

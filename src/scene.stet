@@ -45,16 +45,32 @@ data Tile { text: Text, color: Color, bold: Bool = false }
 const crosshair = Tile { text: "><", color: ripple_color, bold: true }
 
 pub fn draw(edit frame: Frame, game: Game, aim: Spot?) {
-  focus = aim else game.player
-  left = origin(frame.columns, 2 * grid.width, 2 * focus.x)
-  top = origin(frame.rows, grid.height, focus.y)
   for spot in grid.spots {
     tile = if aim == spot { crosshair } else { figure_at(game, spot) else ground_at(game, spot) }
     is_in_splash = aim is some(target) and target.is_within(frogs.splash_radius, spot)
     background = if is_in_splash { splash_glow } else { glow_at(game, spot) }
     style = Style { color: tile.color, bold: tile.bold, background }
-    frame.put(left + 2 * spot.x, top + spot.y, tile.text, style)
+    (column, row) = place_of(frame, aim else game.player, spot)
+    frame.put(column, row, tile.text, style)
   }
+}
+
+// The men who are near enough to see, but whose letters fall outside a frame that follows the
+// player. The warden comes first.
+pub fn men_out_of_view(frame: Frame, game: Game) -> List<(Text, Man)> {
+  var men: List<(Text, Man)> = [("W", game.watch.warden)]
+  if game.watch.apprentice is some(man) { men.push(("A", man)) }
+  men.filter(((_, man)) => {
+    (column, row) = place_of(frame, game.player, man.at)
+    can_see(game, man) and not (0 <= column < frame.columns and 0 <= row < frame.rows)
+  })
+}
+
+// The column and row of a spot's first character, which may be outside the frame.
+fn place_of(frame: Frame, focus: Spot, spot: Spot) -> (Int, Int) {
+  left = origin(frame.columns, 2 * grid.width, 2 * focus.x)
+  top = origin(frame.rows, grid.height, focus.y)
+  (left + 2 * spot.x, top + spot.y)
 }
 
 // Where the marsh begins along one axis. If it doesn't fit, it scrolls to keep `focus` in view.

@@ -127,8 +127,9 @@ fn fill_with_night(edit frame: Frame) {
 
 fn draw_marsh(edit frame: Frame, app: App) {
   above = heading(app, frame.columns)
-  below = footer(app, frame.columns)
-  spare_rows = max(frame.rows - above.size - below.size, 0)
+  notice = message_and_legend(app, frame.columns)
+  keys = tui.wrap(key_help(app, frame.columns), frame.columns)
+  spare_rows = max(frame.rows - above.size - notice.size - keys.size, 0)
 
   // A blank row above and below the marsh is the first thing that a short terminal loses.
   marsh_rows = min(spare_rows, grid.height + 2)
@@ -136,6 +137,8 @@ fn draw_marsh(edit frame: Frame, app: App) {
   var window = Frame.new((frame.columns, marsh_rows))
   fill_with_night(edit window)
   scene.draw(edit window, app.game, app.aim)
+  below = notice
+    + if bearings(app, window) is some(line) { tui.wrap(line, frame.columns) } else { keys }
 
   fill_with_night(edit frame)
   for row, line in above { put_centered(edit frame, top + row, line) }
@@ -199,10 +202,10 @@ fn packed(facts: [Text], columns: Size) -> List<Line> {
 }
 
 // A message that wraps takes the legend's row, so that the marsh doesn't jump.
-fn footer(app: App, columns: Size) -> List<Line> {
+fn message_and_legend(app: App, columns: Size) -> List<Line> {
   var lines = tui.wrap([message(app)], columns)
   if lines.size == 1 { lines.push(legend(columns)) }
-  lines + tui.wrap(key_help(app, columns), columns)
+  lines
 }
 
 fn message(app: App) -> Run {
@@ -303,6 +306,31 @@ fn key_help(app: App, columns: Size) -> Line {
   ])
 
   if fits(every_key, columns) { every_key } else { key_list([("?", "help"), ("q", "quit")]) }
+}
+
+// Where to find the men who are near but have scrolled out of the marsh's window, if any have.
+fn bearings(app: App, window: Frame) -> Line? {
+  if app.game.status() != :playing or app.aim is not none { return none }
+
+  men = scene.men_out_of_view(window, app.game)
+  if men.is_empty() { return none }
+
+  me = app.game.player
+  entries = men.map(((letter, man)) => bearing(letter, man.at.x - me.x, man.at.y - me.y))
+  [bold(entries.join("  "), scene.lantern_color)]
+}
+
+fn bearing(letter: Str, east: Int, south: Int) -> Text {
+  var parts: List<Text> = [letter]
+  if east != 0 {
+    parts.push(if east > 0 { "→{east}" } else { "←{-east}" })
+  }
+
+  if south != 0 {
+    parts.push(if south > 0 { "↓{south}" } else { "↑{-south}" })
+  }
+
+  parts.join(" ")
 }
 
 fn key_list(keys: [(Str, Str)]) -> Line {

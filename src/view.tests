@@ -892,6 +892,26 @@ test "a man who's in view isn't listed" {
   expect screen.contains("W") and last_line(screen) == "A →3 ↓7"
 }
 
+test bearing {
+  "W", 8, 1   => "W →8 ↓1"
+  "A", -3, -9 => "A ←3 ↑9"
+  "W", -9, 0  => "W ←9"
+  "A", 0, 4   => "A ↓4"
+}
+
+test "once I'm caught, the keys show even if the other man is near and out of view" {
+  var sitting = Sitting.of(App.new(23, :third), (20, 12))
+  screen = sitting.press("dddddd" + "ad".repeat(20))
+  expect men_near(sitting.app.game).size > men_in_marsh(sitting.screen()).size
+  expect flowed(screen).ends_with(" r try this marsh again n next marsh q quit ")
+}
+
+test "the men are still listed under a refused key's message" {
+  var sitting = Sitting.of(App.new(23, :third), (20, 12))
+  screen = sitting.press("dddddddd")
+  expect flowed(screen).ends_with(" The water is too deep for you. W →5 ↓1 A →3 ↓6 ")
+}
+
 // Where a man is, counting spots from me.
 data Sighting { letter: Char, east: Int, south: Int }
 

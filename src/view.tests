@@ -618,6 +618,15 @@ test "reeds show beside the marks of a silence" {
   expect marsh_text(screen, 2, 10) == "· "
 }
 
+test "too-quiet water shows its mark, and water that's only going quiet doesn't" {
+  var sitting = Sitting.new(51)
+  screen = sitting.press("ddddsddwddd")
+  expect screen.contains("tracks 1\n")
+  for (x, y) in [(3, 7), (2, 8), (3, 8)] { expect marsh_text(screen, x, y) == "×≈" }
+  expect sitting.app.game.watch.quiet_turns(grid.Spot { x: 2, y: 7 }) == 6
+  expect marsh_text(screen, 2, 7) == "~≈"
+}
+
 test "reeds don't shelter a bullfrog from a pebble four spots away" {
   var sitting = Sitting.new(8)
   (home, target) = (grid.Spot { x: 3, y: 12 }, grid.Spot { x: 7, y: 12 })

@@ -149,6 +149,12 @@ fn frog_tile(frog: Frog) -> Tile {
 // Light and silence have marks as well as colors, for a terminal that has none. Water always looks
 // like water, since it decides where the player can go, and reeds show beside a silence's mark.
 fn ground_at(game: Game, spot: Spot) -> Tile {
+  // Whatever its ground, a spot that shows no ripple is marked just when it's too quiet, and isn't
+  // in the light of a lantern that the player can see.
+  claim if not result.text.starts_with("°") {
+    result.text.starts_with("×") == (game.watch.is_too_quiet(spot) and not is_lit(game, spot))
+  }
+
   if game.ripples.any(ripple => is_on_ring(ripple, spot)) {
     return Tile { text: if game.marsh.is_dry(spot) { "° " } else { "°≈" }, color: ripple_color }
   }

@@ -3,10 +3,10 @@ import colors
 import ./balance { Bot }
 import ./nights { Night }
 
-// The color behind a spot, which is all that shows light and silence on water or under a figure.
+// The color behind a spot, which is all that shows light and silence under a figure.
 type Glow = lamplight | red | amber | dark | song | splash
 
-// A spot as a player would read it. All water reads as "≈≈", and all bare reeds as `""`.
+// A spot as a player would read it. All bare water reads as "≈≈", and all bare reeds as `""`.
 data Look { text: Text, glow: Glow }
 
 fn squared_distance(one: Spot, other: Spot) -> Int {
@@ -60,7 +60,8 @@ fn expected_text(game: Game, spot: Spot) -> Text {
 
   has_ring = game.ripples.any(ripple => distance(ripple.at, spot) == (ripple.age - 1) % 5)
   if game.marsh.terrain_at(spot) == :water {
-    return if has_ring { "°≈" } else { "≈≈" }
+    if has_ring { return "°≈" }
+    return if expected_glow(game, spot) == :red { "×≈" } else { "≈≈" }
   }
 
   if has_ring { return "° " }
@@ -129,6 +130,7 @@ test "every spot shows what's there, on every turn of some whole nights" {
   }
 
   expect texts.has("A ") and texts.has("A!") and texts.has(`×"`) and texts.has(`·"`)
+  expect texts.has("×≈")
   expect squared_distances.has(9 * 9 + 3 * 3) and squared_distances.has(9 * 9 + 4 * 4)
 }
 

@@ -51,9 +51,11 @@ What's said of the warden goes for his apprentice too.
 - A frog that you carry feels no footsteps, yours or the warden's. Handling it or a splash still
   hushes it.
 - A spot is marked `·` from its fourth quiet turn, which is longer than the chorus's usual pauses.
-  That and `×` show only on dry spots that the warden is listening for. Water just changes color.
+  That and `×` show only on spots that the warden is listening for.
+- Too-quiet water is `×≈`, with the `×` in the mark's color and the `≈` in the water's. Water that's
+  only going quiet, or is in the light of a lantern that you can see, just changes color.
 - On reeds the marks are `·"` and `×"`, all in the mark's color. Figures, ripples and `::` cover both
-  marks and reeds, so a frog on a too-quiet spot shows in place of its `×`.
+  marks and reeds.
 - The warden favors silences that are near and fresh, and would walk 2 more steps for one that's a
   turn fresher. He drops one as soon as a call fills it.
 - He stops listening for a spot once his lantern has been over it, or if he steps within 3 of where

@@ -37,6 +37,9 @@ for a bullfrog `B`. A spot that has had no call for too long is marked `×`, and
 toward it at twice your pace, unless he has searched it already or blames his own boots. You're
 caught if a turn ends with you in his lantern's reach.
 
+Too-quiet water shows as `×≈`. A too-quiet spot can also lie under a ripple or a figure, such as a
+frog, the kite, the gate or you, which covers its mark.
+
 - **Wait** near peepers, and they'll fill your gap. Try three steps and two waits, or two
   and two when 6 turns are too quiet.
 - **Creep through reeds** `"`. A step onto them hushes only the frogs within 1, so two such steps can
@@ -131,6 +134,9 @@ are neighbors, and which ground is dry.
 **The screen**
 - After any turn that leaves you playing and a man hunting, the message is a "Too quiet!" warning.
   That it names the right man, and that it fits on the terminal, is only tested.
+- Wet or dry, ground that shows no ripple is marked `×` exactly when it's too quiet and isn't in the
+  light of a lantern that you can see. Where ripples and that light fall, and what's drawn over the
+  ground, is only tested.
 
 ## What's only tested
 

@@ -40,7 +40,13 @@ pub table frog_color(species: Species, is_calling: Bool) -> Color {
 }
 
 // What one spot shows, which is always two characters wide.
-data Tile { text: Text, color: Color, bold: Bool = false }
+data Tile {
+  text: Text,
+  color: Color,
+  bold: Bool = false,
+  // The color of the second character, if it has its own.
+  second_color: Color? = none,
+}
 
 const crosshair = Tile { text: "><", color: ripple_color, bold: true }
 
@@ -52,6 +58,9 @@ pub fn draw(edit frame: Frame, game: Game, aim: Spot?) {
     style = Style { color: tile.color, bold: tile.bold, background }
     (column, row) = place_of(frame, aim else game.player, spot)
     frame.put(column, row, tile.text, style)
+    if tile.second_color is some(color) {
+      frame.put(column + 1, row, "{tile.text.char_list()[1]}", Style { ..style, color })
+    }
   }
 }
 
@@ -146,8 +155,8 @@ fn frog_tile(frog: Frog) -> Tile {
   Tile { text: "{letter(frog.species)}{mark(frog)}", color, bold: is_calling }
 }
 
-// Light and silence have marks as well as colors, for a terminal that has none. Water always looks
-// like water, since it decides where the player can go, and reeds show beside a silence's mark.
+// Light and silence have marks as well as colors, for a terminal that has none. Water always shows,
+// since it decides where the player can go, and reeds show beside a silence's mark.
 fn ground_at(game: Game, spot: Spot) -> Tile {
   // Whatever its ground, a spot that shows no ripple is marked just when it's too quiet, and isn't
   // in the light of a lantern that the player can see.
@@ -166,6 +175,8 @@ fn ground_at(game: Game, spot: Spot) -> Tile {
       if game.watch.misses_call_at(spot) { return Tile { text: "×{ground}", color: alarm_color } }
       if turns >= warning_turns { return Tile { text: "·{ground}", color: warning_color } }
     }
+  } else if game.watch.misses_call_at(spot) and not is_lit(game, spot) {
+    return Tile { text: "×≈", color: alarm_color, second_color: water_color }
   }
 
   is_odd = (spot.x + spot.y) % 2 == 1

@@ -153,6 +153,27 @@ test "reeds beside a mark take its color" {
   expect not runs.is_empty() and runs.all(run => run.style.color == color)
 }
 
+test "water beside a mark keeps its own color" {
+  var game = Game.new(51), frame = Frame.new((2 * grid.width, grid.height))
+  for key in "ddddsddwddd".chars {
+    direction: grid.Direction = match key {
+      'w' => :north
+      's' => :south
+      else => :east
+    }
+
+    // A pond is in the way of some of these steps.
+    game.play(:walk(direction)) catch :deep_water {}
+  }
+
+  draw(edit frame, game, none)
+
+  styles = frame.runs()[7].flat_map(run => List.filled(run.text.char_count(), run.style))
+  (mark_style, water_style) = (styles[2 * 3], styles[2 * 3 + 1])
+  expect mark_style.color == alarm_color
+  expect water_style == Style { ..mark_style, color: water_color }
+}
+
 // The color of the letters and of the background, as a terminal with this palette gets them.
 fn shown_as(style: Style, palette: colors.ColorSupport) -> (Color, Color) {
   var pane = tui.Pane.new(1, 1, 0)

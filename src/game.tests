@@ -195,13 +195,26 @@ test "a bold frog fills the gap that a timid one leaves" {
   }
 }
 
-test "nobody hunts in the first 60 turns if I keep still" (seed: u32, night: Night) {
-  var game = Game.new(seed, night)
+// Who's hunting on each of the first 60 turns, or until I'm caught, if I keep still.
+fn hunts_while_still(seed: u32, night: Night) -> List<(Int, Text)> {
+  var game = Game.new(seed, night), hunts = List<(Int, Text)>()
   expect game.status() == :playing
   while game.status() == :playing and game.turns < 60 {
     game.play(:wait)
-    expect not game.watch.any_man(man => man.is_hunting())
+    if game.watch.warden.is_hunting() { hunts.push((game.turns, "warden")) }
+    if game.watch.apprentice?.is_hunting() == true { hunts.push((game.turns, "apprentice")) }
   }
+
+  hunts
+}
+
+test "nobody hunts in the first 60 turns if I keep still" (seed: u32, night: Night) {
+  expect hunts_while_still(seed, night) == []
+}
+
+test "nobody hunts in the first 60 turns of these marshes either" {
+  (seed, night) = each((u32(224_611), Night.first), (u32(126_087), Night.third))
+  expect hunts_while_still(seed, night) == []
 }
 
 // Frogs that he hushed come back on time, and crowd a neighbor into a pause of four turns. That's

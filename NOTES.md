@@ -64,8 +64,8 @@ What's said of the warden goes for his apprentice too.
 - He blames his boots for such a short pause whoever caused it, so that can excuse a gap of yours, or
   a carried frog's, as on turn 8 of `dddddddd` in marsh 206 on night 1.
 - Very rarely he hunts a silence of his own making, when frogs that he hushed come back and crowd a
-  neighbor into a pause of 4 turns, just before his boots hush it too. Keep still in marsh 150875
-  on night 1, and he does on turn 350.
+  neighbor into a pause of 4 turns, just before his boots hush it too. Keep still on night 1, and he
+  does on turn 350 of marsh 150875, or as early as turn 13 of marsh 224611.
 - Only the end of a turn counts for being caught, so a hunting warden can step beside you and away
   again, as on the last turn of `ddddddddssss.` in marsh 123 on night 1.
 - With nothing to hunt, he strolls a step a turn toward one of the calls that he's hearing.

@@ -154,8 +154,10 @@ are neighbors, and which ground is dry.
 - That no words are cut off on a terminal of 20 by 12, or in practice on a larger one, and that
   nothing in the marsh gets the color of its background on one with 16 or 256 colors.
 - That a frog takes a breath after a call, and that the neighbor who has waited longest calls first.
-- That nobody hunts in the first 60 turns if you keep still, and that each man has strolls of his own.
-  Very rarely a man hunts a silence that he made himself, and a stroll can bring him beside you.
+- That the men don't chase their own footsteps as a rule: in marshes 0 to 99, on all five nights, nobody
+  hunts in the first 60 turns if you keep still. Very rarely a man does hunt a silence that he made
+  himself, and in other marshes that can come early, as on turn 13 of marsh 224611.
+- That each man has strolls of his own. A stroll can bring him beside you.
 - That the men's walk in the few turns before you arrive doesn't depend on where the gate is.
 - That a marsh has ponds, and that an undisturbed chorus's pauses are short.
 - The balance. Over 200 marshes, a simple bot that runs and dodges loses just over half, one that also

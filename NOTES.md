@@ -1,10 +1,7 @@
 # Notes
 
 ## Open questions about the spec
-- Do reeds soften the men's steps too? The reeds ticket speaks only of mine, but SPEC.md and rule 3
-  say that theirs hush frogs just as mine do. So they do, and a man's step in water is as loud as on mud.
-- Should a man blame his boots only within 1 when he steps onto reeds? He still does within 3. The
-  ticket doesn't change what he remembers, and by rule 1 he goes by calls alone, and not by the ground.
+None.
 
 ## Rules that must always hold
 These hold on all five nights, with that night's numbers.
@@ -63,12 +60,15 @@ What's said of the warden goes for his apprentice too.
   there. So his wake is a hiding place, even in reeds.
 - He blames his boots for such a short pause whoever caused it, so that can excuse a gap of yours, or
   a carried frog's, as on turn 8 of `dddddddd` in marsh 206 on night 1.
+- He blames his boots within 3 even when he steps onto reeds, which soften his step as they do yours.
+  His step in water is as loud as on mud.
 - Very rarely he hunts a silence of his own making, when frogs that he hushed come back and crowd a
   neighbor into a pause of 4 turns, just before his boots hush it too. Keep still on night 1, and he
   does on turn 350 of marsh 150875, or as early as turn 13 of marsh 224611.
 - Only the end of a turn counts for being caught, so a hunting warden can step beside you and away
   again, as on the last turn of `ddddddddssss.` in marsh 123 on night 1.
-- With nothing to hunt, he strolls a step a turn toward one of the calls that he's hearing.
+- With nothing to hunt, he strolls a step a turn toward one of the calls that he's hearing. A stroll
+  can catch you though you've made no sound, even at the gate.
 - He and his lantern's `::` are shown only within 9 spots. Farther off, there's just the hole that he
   makes.
 - A pebble flies up to 12 spots, and its ripples disturb the frogs within 4 for 8 turns.

@@ -198,6 +198,13 @@ test "after I'm caught, I can try again or go on to the next marsh, on the same 
   expect app.game == Game.new(seed, night)
 }
 
+test "a stroll can catch me at the gate, though I've made no sound" {
+  var app = in_marsh(144, :fifth)
+  screen = type_keys(edit app, ".".repeat(10))
+  expect screen.contains("Caught after 10 turns!") and screen.contains("r try this marsh again")
+  expect not app.game.watch.any_man(man => man.is_hunting())
+}
+
 table key_for(action: Action) -> Str {
   :walk(:north)         => "w"
   :walk(:south)         => "s"

@@ -55,6 +55,14 @@ test "--marsh chooses the marsh" {
   expect main() == 0 and Stdout.out.contains("4294967295")
 }
 
+test "-m is short for --marsh, and goes with --night" {
+  run_as_written()
+  Env.arguments = ["-m", "4294967295", "--night", "5"]
+  Stdin.after(1s, "\r")
+  Stdin.after(2s, "q")
+  expect main() == 0 and Stdout.out.contains("4294967295") and Stdout.out.contains("apprentice")
+}
+
 test "a marsh's number has to be in range" {
   run_as_written()
   Env.arguments = ["--marsh", each("-1", "4294967296", "fen")]

@@ -1032,3 +1032,64 @@ test "after any turn, a terminal of any size shows the danger that I'm in" (
     if after.turns > before.turns { expect_danger_to_show(after, sitting.screen()) }
   }
 }
+
+test "the message sends me to the kite, offers a frog that's in reach, and then says what it's for" {
+  var sitting = Sitting.new(3)
+  expect sitting.press("").contains("Fetch your kite from the east.")
+  expect sitting.press("d").contains("A peeper is within reach. Press f to carry it.")
+  expect sitting.press("f").contains("The peeper in your hands doesn't feel your footsteps.")
+}
+
+test "once I hold the kite, a frog beside me isn't offered" {
+  var sitting = Sitting.new(10)
+  screen = sitting.press(spelled("14d 3s 22d 11w 11a"))
+  expect screen.contains("turn 61 ") and screen.contains("@◆")
+  expect screen.lines()[21].trim() == "Get back to the gate."
+
+  chorus = sitting.app.game.chorus
+  beside = chorus.find_beside(sitting.app.game.player) else panic("a frog is beside me")
+  expect chorus.frogs[beside].species == :peeper
+}
+
+test "I win at the gate, even with the warden beside me" {
+  var sitting = Sitting.new(10)
+  screen = sitting.press(spelled("14d 3s 22d 11w 15a 2w 10a 3s 11a 6s") + "wswswss")
+  (me, warden) = (sitting.app.game.player, sitting.app.game.watch.warden.at)
+  expect me == sitting.app.game.marsh.gate and (warden.x - me.x, warden.y - me.y) == (1, -1)
+  expect screen.contains("You slip out with your kite after 104 turns, with 36 tracks and 1 star.")
+}
+
+test "waiting or pressing f while I aim puts the pebble away, and then acts as usual" {
+  var sitting = Sitting.new(3)
+  waited = sitting.press("tdd.")
+  expect not waited.contains("><") and waited.contains("pebbles 3    turn 1 ")
+
+  refused = sitting.press("tddf")
+  expect not refused.contains("><") and refused.lines()[0] == waited.lines()[0]
+  expect refused.contains("There's no frog within reach.")
+}
+
+test "after the last marsh, n goes on to marsh 0, and keeps the night" {
+  var sitting = Sitting.of(App.new(4_294_967_295, :fifth), (80, 24))
+  expect sitting.press("da".repeat(40)).contains("Caught after")
+  expect sitting.press("n").contains("marsh 0    pebbles 3    turn 0 ")
+  expect sitting.press("?").contains("within 2 spots")
+}
+
+test "a man whose letter is cut off is listed, though his ! shows" {
+  var sitting = Sitting.new(57, (22, 12))
+  screen = sitting.press(spelled("13d"))
+  expect find_on(screen, "!")?.0 == 0 and men_in_marsh(sitting.screen()).is_empty()
+  expect last_line(screen) == "W ←6"
+}
+
+test "after a catch, the card offers the same night again, and counts the chances that are left" {
+  var sitting = in_week(5)
+  caught = sitting.press(first_catch)
+  expect caught.contains("Caught after") and last_line(caught) == "enter next   q quit"
+
+  card = flowed(sitting.press("\r"))
+  expect card.contains("Press Enter to start night 1.")
+  expect card.contains("The warden is out alone, and his lantern reaches 1 spot.")
+  expect sitting.press("\r{first_catch}\r").contains("You have 0 stars of 15, and 1 chance left.")
+}

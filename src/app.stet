@@ -63,7 +63,7 @@ spec fn keeps_crossing(before: Game, after: Game) -> Bool {
     }
 }
 
-pub fn App.new(seed: u32, night: Night = :first) -> App {
+pub fn App.for_marsh(seed: u32, night: Night = :first) -> App {
   App { seed, game: Game.new(seed, night), is_reading_help: true }
 }
 

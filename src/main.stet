@@ -45,7 +45,7 @@ fn run_on_screen(edit app: App) -> ui.Ending {
 fn main() -> u8 {
   options = cli.read<Options>("chorus") catch e { return cli.report(e) }
   var app = if options.marsh is some(seed) {
-    App.new(seed, nights.numbered(options.night else 1))
+    App.for_marsh(seed, nights.numbered(options.night else 1))
   } else {
     App.for_week(options.week else u32(Random.below(random_weeks)))
   }

@@ -1,35 +1,17 @@
-// A Session runs the view with no terminal.
 import ./balance { Bot }
 import ./game { Action }
+import ./view/sitting { Sitting, at_rules, past_rules }
 
 const right = "\x1b[C"
 
-fn in_marsh(seed: u32, night: Night = :first) -> App {
-  var app = App.new(seed, night)
-  app.toggle_help()
-  app
-}
-
-fn type_keys(edit app: App, keys: Str, size: (Int, Int) = (80, 24)) -> Text {
-  var session = ui.Session.new(size)
-  session.send_keys(keys, uses_alt: false)
-  session.render((edit provider) => with ui.View = edit provider { show(edit app) }).text()
-}
-
-// Returns the text on the screen after these keys are typed in marsh 1.
-fn screen_after(keys: Str, size: (Int, Int) = (80, 24)) -> Text {
-  var app = in_marsh(1)
-  type_keys(edit app, keys, size)
-}
-
 test "the screen shows me, the kite and the keys" {
-  expect screen_after("").contains(each("@", "◆~", "q quit", "turn 0"))
+  expect past_rules(App.for_marsh(1)).text().contains(each("@", "◆~", "q quit", "turn 0"))
 }
 
 test "arrows, wasd and hjkl all walk" {
-  var app = in_marsh(1)
-  screen = type_keys(edit app, each(right, "d", "l"))
-  expect app.game.player.x == 1 and screen.contains("╫╫@") and screen.contains("turn 1")
+  var sitting = past_rules(App.for_marsh(1))
+  screen = sitting.press(each(right, "d", "l"))
+  expect sitting.app.game.player.x == 1 and screen.contains("╫╫@") and screen.contains("turn 1")
 }
 
 // The column and row where this first shows.
@@ -49,83 +31,97 @@ test "each direction key moves me, or my aim, the way that it points on the scre
     (["\x1b[C", "d", "l"], 2, 0),
   )
   (start, mark) = each(("d", "@"), ("dt", "><"))
-  (column, row) = find_on(screen_after(start), mark) else panic("it's on the screen")
-  expect find_on(screen_after("{start}{each(keys)}"), mark) == (column + across, row + down)
+  var sitting = past_rules(App.for_marsh(1))
+  (column, row) = find_on(sitting.press(start), mark) else panic("it's on the screen")
+  expect find_on(sitting.press(each(keys)), mark) == (column + across, row + down)
 }
 
 test "space and . each wait one turn" {
-  var app = in_marsh(1), waited = Game.new(1)
-  _ = type_keys(edit app, each(" ", "."))
+  var sitting = past_rules(App.for_marsh(1)), waited = Game.new(1)
+  _ = sitting.press(each(" ", "."))
   waited.play(:wait)
-  expect app.game == waited
+  expect sitting.app.game == waited
 }
 
 test "a refused step says why, until the next key" {
-  expect screen_after("a").contains("The fence is in the way.")
-  expect not screen_after("a ").contains("The fence is in the way.")
+  var sitting = past_rules(App.for_marsh(1))
+  expect sitting.press("a").contains("The fence is in the way.")
+  expect not sitting.press(" ").contains("The fence is in the way.")
 }
 
 test "a small terminal scrolls to keep me in view" {
-  expect screen_after("d", (30, 9)).contains("╫╫@")
+  expect past_rules(App.for_marsh(1), (30, 9)).press("d").contains("╫╫@")
 }
 
 test "frogs show their calls, and hushed ones count down" {
-  expect screen_after("").contains(each("p♪", "g♪", "B♪"))
-  expect ["p2", "g5", "B9"].any(hushed => screen_after("d").contains(hushed))
-  expect ["p1", "g4", "B8"].any(hushed => screen_after("d ").contains(hushed))
+  var sitting = past_rules(App.for_marsh(1))
+  expect sitting.text().contains(each("p♪", "g♪", "B♪"))
+
+  (stepped, waited) = (sitting.press("d"), sitting.press(" "))
+  expect ["p2", "g5", "B9"].any(hushed => stepped.contains(hushed))
+  expect ["p1", "g4", "B8"].any(hushed => waited.contains(hushed))
 }
 
 test "a gap is marked as it grows, and then rouses the warden" {
+  var sitting = past_rules(App.for_marsh(1))
+  (calm, uneasy, roused) = (sitting.text(), sitting.press("dada"), sitting.press("dada"))
+
   // The legend has one of each mark.
-  (calm, uneasy, roused) = (screen_after(""), screen_after("dada"), screen_after("dadadada"))
   expect calm.count("·") == 1 and uneasy.count("·") > 1
   expect calm.count("×") == 1 and roused.count("×") > 1
   expect not calm.contains("Too quiet!") and roused.contains("Too quiet!")
 }
 
 test "the warden shows only when he's near" {
-  var app = in_marsh(1)
-  expect not type_keys(edit app, "").contains("W")
+  var sitting = past_rules(App.for_marsh(1))
+  expect not sitting.text().contains("W")
 
-  while not scene.can_see(app.game, app.game.watch.warden) { _ = type_keys(edit app, "da") }
-  expect type_keys(edit app, "").contains("W!")
+  while not scene.can_see(sitting.app.game, sitting.app.game.watch.warden) {
+    _ = sitting.press("da")
+  }
+
+  expect sitting.text().contains("W!")
 }
 
 test "aiming takes no turns, and a pebble lands where it's aimed" {
-  var app = in_marsh(1)
-  gate = app.game.marsh.gate
-  expect type_keys(edit app, "tddddds").contains("><") and app.game.turns == 0
+  var sitting = past_rules(App.for_marsh(1))
+  gate = sitting.app.game.marsh.gate
+  expect sitting.press("tddddds").contains("><") and sitting.app.game.turns == 0
 
-  expect not type_keys(edit app, each("t", "\r")).contains("><")
-  expect app.game.ripples.map(ripple => ripple.at) == [grid.Spot { x: 5, y: gate.y + 1 }]
-  expect app.game.player == gate and app.game.pebbles == 2
-  expect type_keys(edit app, " ").contains("°")
+  expect not sitting.press(each("t", "\r")).contains("><")
+  expect sitting.app.game.ripples.map(ripple => ripple.at) == [grid.Spot { x: 5, y: gate.y + 1 }]
+  expect sitting.app.game.player == gate and sitting.app.game.pebbles == 2
+  expect sitting.press(" ").contains("°")
 }
 
 test "the aim stops at the end of my reach, and Esc keeps the pebble" {
-  var app = in_marsh(1)
-  expect type_keys(edit app, "t" + "d".repeat(20)).contains("You can't throw any farther.")
-  expect app.aim?.x == 12
+  var sitting = past_rules(App.for_marsh(1))
+  expect sitting.press("t" + "d".repeat(20)).contains("You can't throw any farther.")
+  expect sitting.app.aim?.x == 12
 
-  _ = type_keys(edit app, "\x1b")
-  expect app.aim is none and app.game == in_marsh(1).game
+  _ = sitting.press("\x1b")
+  expect sitting.app.aim is none and sitting.app.game == Game.new(1)
 }
 
 test "the aim stops at the fence, and Enter doesn't start one" {
-  expect screen_after("ta").contains("The fence is in the way.")
-  expect screen_after("\r") == screen_after("")
+  var sitting = past_rules(App.for_marsh(1))
+  before = sitting.text()
+  expect sitting.press("\r") == before
+  expect sitting.press("ta").contains("The fence is in the way.")
 }
 
 test "the heading counts my pebbles" {
   throws = each(0..=3)
-  expect screen_after("tt".repeat(throws)).contains("pebbles {3 - throws} ")
+  expect past_rules(App.for_marsh(1)).press("tt".repeat(throws)).contains("pebbles {3 - throws} ")
 }
 
 test "the legend and the rules give the counts that I plan by" {
-  expect screen_after("").contains("p peeper 2   g green frog 5   B bullfrog 9")
-  expect screen_after("?").contains("has had no call for 7 turns ×")
-  expect screen_after("?")
-    .contains(each("within 4 of you", "15 tracks for three stars, or 30 for two"))
+  var sitting = past_rules(App.for_marsh(1))
+  expect sitting.text().contains("p peeper 2   g green frog 5   B bullfrog 9")
+
+  rules = sitting.press("?")
+  expect rules.contains("has had no call for 7 turns ×")
+  expect rules.contains(each("within 4 of you", "15 tracks for three stars, or 30 for two"))
 }
 
 test "the rules give the night's own numbers" {
@@ -136,8 +132,8 @@ test "the rules give the night's own numbers" {
     (Night.fourth, 6, "beside him", 2),
     (Night.fifth, 6, "within 2 spots", 2),
   )
-  var app = App.new(1, night)
-  rules = flowed(type_keys(edit app, ""))
+  var sitting = at_rules(App.for_marsh(1, night))
+  rules = flowed(sitting.text())
   expect rules.contains("no call for {patience} turns") and rules.contains("what's {sight},")
   expect rules.contains("His apprentice A") == (night is :third | :fourth | :fifth)
   expect rules.contains("Try {steps} steps, 2 waits.")
@@ -145,18 +141,18 @@ test "the rules give the night's own numbers" {
 
 test "in marsh 0, the hunt begins on my seventh step, or on the second night my sixth" {
   (night, steps) = each((Night.first, 7), (Night.second, 6))
-  var app = in_marsh(0, night)
+  var sitting = past_rules(App.for_marsh(0, night))
 
   // The legend has a mark too.
-  calm = type_keys(edit app, "d".repeat(steps - 1))
+  calm = sitting.press("d".repeat(steps - 1))
   expect calm.count("×") == 1 and not calm.contains("Too quiet!")
   expect calm.contains("tracks 0")
 
-  roused = type_keys(edit app, "d")
+  roused = sitting.press("d")
   expect roused.contains("tracks 1")
   expect roused.contains("Too quiet! The warden is striding toward a silence.")
   if night == :second {
-    too_quiet = grid.spots.filter(spot => app.game.watch.misses_call_at(spot))
+    too_quiet = grid.spots.filter(spot => sitting.app.game.watch.misses_call_at(spot))
     expect too_quiet.map(spot => (Int(spot.x), Int(spot.y))) == [(2, 10), (2, 11), (3, 12)]
 
     // A bullfrog sits on the last, and a frog is drawn in place of a mark.
@@ -165,44 +161,44 @@ test "in marsh 0, the hunt begins on my seventh step, or on the second night my 
 }
 
 test "there's no aiming without a pebble" {
-  expect screen_after("ttttttt").contains("You're out of pebbles.")
+  expect past_rules(App.for_marsh(1)).press("ttttttt").contains("You're out of pebbles.")
 }
 
 test "f picks up a frog, which counts down and sings beside me, and puts it down again" {
-  var app = in_marsh(3)
-  expect type_keys(edit app, "f").contains("no frog within reach")
-  expect type_keys(edit app, "df").contains("@2")
-  expect type_keys(edit app, "  ").contains("@♪")
-  expect type_keys(edit app, "").contains("f drop frog")
+  var sitting = past_rules(App.for_marsh(3))
+  expect sitting.press("f").contains("no frog within reach")
+  expect sitting.press("df").contains("@2")
+  expect sitting.press("  ").contains("@♪")
+  expect sitting.text().contains("f drop frog")
 
-  expect type_keys(edit app, "f").contains("f lift frog")
-  expect app.game.chorus.carried() is none
+  expect sitting.press("f").contains("f lift frog")
+  expect sitting.app.game.chorus.carried() is none
 }
 
 test "the rules come first, and reading them takes no turns" {
-  var app = App.new(1)
-  expect type_keys(edit app, "ddtf").contains("bullfrog    9 turns")
-  expect type_keys(edit app, each("\r", " ", "\x1b", "?")).contains("turn 0")
-  expect type_keys(edit app, "?").contains("Press Enter")
-  expect app.game == Game.new(1)
+  var sitting = at_rules(App.for_marsh(1))
+  expect sitting.press("ddtf").contains("bullfrog    9 turns")
+  expect sitting.press(each("\r", " ", "\x1b", "?")).contains("turn 0")
+  expect sitting.press("?").contains("Press Enter")
+  expect sitting.app.game == Game.new(1)
 }
 
 test "after I'm caught, I can try again or go on to the next marsh, on the same night" {
   night = each(Night.all)
-  var app = in_marsh(1, night)
-  expect type_keys(edit app, "drn").contains("turn 1")
-  expect type_keys(edit app, "ad".repeat(40)).contains("Caught after")
+  var sitting = past_rules(App.for_marsh(1, night))
+  expect sitting.press("drn").contains("turn 1")
+  expect sitting.press("ad".repeat(40)).contains("Caught after")
 
   (key, seed) = each(("r", u32(1)), ("n", u32(2)))
-  expect type_keys(edit app, key).contains("marsh {seed} ")
-  expect app.game == Game.new(seed, night)
+  expect sitting.press(key).contains("marsh {seed} ")
+  expect sitting.app.game == Game.new(seed, night)
 }
 
 test "a stroll can catch me at the gate, though I've made no sound" {
-  var app = in_marsh(144, :fifth)
-  screen = type_keys(edit app, ".".repeat(10))
+  var sitting = past_rules(App.for_marsh(144, :fifth))
+  screen = sitting.press(".".repeat(10))
   expect screen.contains("Caught after 10 turns!") and screen.contains("r try this marsh again")
-  expect not app.game.watch.any_man(man => man.is_hunting())
+  expect not sitting.app.game.watch.any_man(man => man.is_hunting())
 }
 
 table key_for(action: Action) -> Str {
@@ -216,13 +212,13 @@ table key_for(action: Action) -> Str {
 
 test "all through a night, the keys play the game and the messages say how it stands" {
   (seed, ending) = each((u32(3), game.Status.escaped), (u32(1), game.Status.caught))
-  var app = in_marsh(seed), night = Game.new(seed)
+  var sitting = past_rules(App.for_marsh(seed)), night = Game.new(seed)
   bot = Bot.new(night)
   while night.status() == :playing {
     action = bot.choose(night)
     night.play(action)
-    screen = type_keys(edit app, key_for(action))
-    expect app.game == night and screen.contains("pebbles 3    turn {night.turns}")
+    screen = sitting.press(key_for(action))
+    expect sitting.app.game == night and screen.contains("pebbles 3    turn {night.turns}")
     expect screen.contains("You slip out") == (night.status() == :escaped)
     expect screen.contains("Caught after") == (night.status() == :caught)
     expect screen.contains("r try this marsh again") == (night.status() != :playing)
@@ -232,7 +228,7 @@ test "all through a night, the keys play the game and the messages say how it st
     expect screen.contains("The kite!") == (night.player == night.marsh.kite and not is_hunted)
 
     expect not (night.has_kite and screen.contains("Fetch your kite"))
-    expect type_keys(edit app, "", (30, 9)).contains("@")
+    expect sitting.on_terminal((30, 9)).text().contains("@")
   }
 
   expect night.status() == ending
@@ -244,18 +240,18 @@ test "the warning says who's hunting, and W shows where the two share a spot" {
 
   // They seldom meet, but they do in marsh 20.
   for seed in [0, 1, 2, 3, 4, 5, 6, 7, 8, 20] {
-    var app = in_marsh(u32(seed), :fourth)
-    bot = Bot.new(app.game)
-    while app.game.turns < 200 {
-      screen = type_keys(edit app, key_for(bot.choose(app.game)))
-      if app.game.status() != :playing { break }
+    var sitting = past_rules(App.for_marsh(u32(seed), :fourth))
+    bot = Bot.new(sitting.app.game)
+    while sitting.app.game.turns < 200 {
+      screen = sitting.press(key_for(bot.choose(sitting.app.game)))
+      if sitting.app.game.status() != :playing { break }
 
-      warden = app.game.watch.warden
-      apprentice = app.game.watch.apprentice else panic("he's out on the fourth night")
+      warden = sitting.app.game.watch.warden
+      apprentice = sitting.app.game.watch.apprentice else panic("he's out on the fourth night")
       hunts.add((warden.is_hunting(), apprentice.is_hunting()))
       expect screen.contains("warden") == warden.is_hunting()
       expect screen.contains("apprentice") == apprentice.is_hunting()
-      if apprentice.at == warden.at and scene.can_see(app.game, warden) {
+      if apprentice.at == warden.at and scene.can_see(sitting.app.game, warden) {
         meetings += 1
         expect marsh_text(screen, warden.at.x, warden.at.y).starts_with("W")
       }
@@ -278,8 +274,8 @@ fn spelled(moves: Str) -> Text {
 const way_through_marsh_10 = "14d 3s 22d 11w 15a 2w 10a 3s 11a 7s"
 
 test "an escape's message gives my tracks and stars" {
-  var app = in_marsh(10)
-  screen = type_keys(edit app, spelled(way_through_marsh_10))
+  var sitting = past_rules(App.for_marsh(10))
+  screen = sitting.press(spelled(way_through_marsh_10))
   expect screen.contains("You slip out with your kite after 98 turns, with 31 tracks and 1 star.")
   expect screen.contains("marsh 10    pebbles 3    turn 98    tracks 31")
 }
@@ -290,58 +286,58 @@ const kite_message = "The kite! It takes both hands. Now get back to the gate."
 const warden_warning = "Too quiet! The warden is striding toward a silence."
 
 test "while I wait where the kite lay, its message gives way to the warning" {
-  var app = in_marsh(0)
-  _ = type_keys(edit app, way_to_the_kite)
+  var sitting = past_rules(App.for_marsh(0))
+  _ = sitting.press(way_to_the_kite)
   for turn in 59..=68 {
-    lines = type_keys(edit app, "").lines()
+    lines = sitting.text().lines()
     expect lines[0].contains("turn {turn} ")
     expect lines[21].trim() == if 63 <= turn <= 67 { warden_warning } else { kite_message }
-    app.wait()
+    _ = sitting.press(".")
   }
 }
 
 test "I'm warned on the very turn that I take the kite" {
-  var app = in_marsh(0)
-  _ = type_keys(edit app, way_to_the_kite.trim_suffix("d") + "adad")
-  expect not app.game.has_kite
+  var sitting = past_rules(App.for_marsh(0))
+  _ = sitting.press(way_to_the_kite.trim_suffix("d") + "adad")
+  expect not sitting.app.game.has_kite
 
-  screen = type_keys(edit app, "d")
-  expect app.game.has_kite and app.game.watch.warden.is_hunting()
+  screen = sitting.press("d")
+  expect sitting.app.game.has_kite and sitting.app.game.watch.warden.is_hunting()
   expect screen.contains(warden_warning)
 }
 
 test "a refused key and aiming keep their own messages while a man hunts" {
-  var app = in_marsh(0)
+  var sitting = past_rules(App.for_marsh(0))
   (key, own) = each(("f", "The kite takes both hands."), ("t", "Aim at timid frogs"))
-  screen = type_keys(edit app, "{way_to_the_kite}....{key}")
-  expect app.game.watch.warden.is_hunting()
+  screen = sitting.press("{way_to_the_kite}....{key}")
+  expect sitting.app.game.watch.warden.is_hunting()
   expect screen.contains(own) and not screen.contains("Too quiet!")
 }
 
 test "a small terminal follows my aim" {
-  expect screen_after("t" + "d".repeat(12), (20, 9)).contains("><")
+  expect past_rules(App.for_marsh(1), (20, 9)).press("t" + "d".repeat(12)).contains("><")
 }
 
 test "the rules all show at 80 by 24, in paragraphs" {
-  var app = App.new(1, each(Night.all))
-  lines = type_keys(edit app, "").trim().lines()
+  var sitting = at_rules(App.for_marsh(1, each(Night.all)))
+  lines = sitting.text().trim().lines()
   expect lines[0].starts_with("A Hole in the Chorus") and lines[lines.size - 1].ends_with("Quit.")
   expect lines.count(line => line.is_blank()) == 4
 }
 
 test "the rules say what reeds do, and need no scrolling on any night" {
-  var app = App.new(0, each(Night.all))
-  rules = type_keys(edit app, "")
+  var sitting = at_rules(App.for_marsh(0, each(Night.all)))
+  rules = sitting.text()
   expect rules.contains(`Reeds " soften a step, so it hushes only frogs within 1, and not 3.`)
   expect rules.contains(title) and rules.contains("Quit.")
 }
 
 test "on a small terminal, I can scroll down to the last of the rules" {
-  expect screen_after("?" + "\x1b[B".repeat(30), (60, 16)).contains("Quit.")
+  expect past_rules(App.for_marsh(1), (60, 16)).press("?" + "\x1b[B".repeat(30)).contains("Quit.")
 }
 
 test "a narrow terminal still counts my pebbles" {
-  expect screen_after("tt", (40, 12)).contains("pebbles 2")
+  expect past_rules(App.for_marsh(1), (40, 12)).press("tt").contains("pebbles 2")
 }
 
 // Each of these is from the smallest that's of any use to a little more than the game needs.
@@ -356,15 +352,15 @@ test "I can read every word of the rules, whatever the terminal's size" (
   rows: Rows,
 ) {
   set_time_limit(120s)
-  var app = App.new(1), session = ui.Session.new((columns, rows)), seen = Set<Text>()
+  var sitting = at_rules(App.for_marsh(1), (columns, rows)), seen = Set<Text>()
+  var screen = sitting.text()
   down = each("\x1b[B", "s", "j")
   for _ in 0..60 {
-    frame = session.render((edit provider) => with ui.View = edit provider { show(edit app) })
-    for word in frame.text().words() { seen.add(word) }
-    session.send_keys(down)
+    for word in screen.words() { seen.add(word) }
+    screen = sitting.press(down)
   }
 
-  expect screen_after("?").words().filter(word => not seen.has(word)) == []
+  expect past_rules(App.for_marsh(1)).press("?").words().filter(word => not seen.has(word)) == []
 }
 
 test "a terminal of any size shows how the night stands, and what I can do next" (
@@ -381,14 +377,14 @@ test "a terminal of any size shows how the night stands, and what I can do next"
     ("ttt", "><", "arrows aim t throw esc cancel"),
     ("da".repeat(40), "@", "r try this marsh again n next marsh q quit"),
   )
-  var app = in_marsh(1)
-  message = type_keys(edit app, keys).lines()[21].trim()
-  screen = flowed(type_keys(edit app, "", (columns, rows)))
+  var sitting = past_rules(App.for_marsh(1))
+  message = sitting.press(keys).lines()[21].trim()
+  screen = flowed(sitting.on_terminal((columns, rows)).text())
   expect message.ends_with(".") or message.ends_with("!")
   expect screen.contains(flowed(message)) and screen.contains(focus)
-  expect screen.contains(
-    " marsh 1 pebbles {app.game.pebbles} turn {app.game.turns} tracks {app.game.tracks} "
-  )
+
+  game = sitting.app.game
+  expect screen.contains(" marsh 1 pebbles {game.pebbles} turn {game.turns} tracks {game.tracks} ")
   expect screen.contains(" {next} ")
   expect screen.contains("p peeper") == screen.contains("B bullfrog 9")
   expect screen.contains("· going") == screen.contains("× too quiet")
@@ -396,46 +392,17 @@ test "a terminal of any size shows how the night stands, and what I can do next"
 
 test "any keys work on a screen of any size" (seed: u32, choices: List<u8>, size: (u8, u8)) {
   keys = "wasdddtf ?rn"
-  var app = in_marsh(seed), session = ui.Session.new((Int(size.0) % 100, Int(size.1) % 30))
+  var sitting = past_rules(App.for_marsh(seed), (Int(size.0) % 100, Int(size.1) % 30))
   for choice in choices.first_items(40) {
-    session.send_event(:key(:char(Char(keys[Int(choice) % keys.size])), :plain))
-    _ = session.render((edit provider) => with ui.View = edit provider { show(edit app) })
-    expect app.game.marsh.is_dry(app.game.player)
+    _ = sitting.press("{Char(keys[Int(choice) % keys.size])}")
+    expect sitting.app.game.marsh.is_dry(sitting.app.game.player)
   }
 }
 
-// A terminal that stays open between keys, so it remembers how far the rules have scrolled.
-type Sitting { app: App, session: ui.Session }
-
-fn Sitting.new(seed: u32, size: (Int, Int) = (80, 24)) -> Sitting {
-  Sitting.of(App.new(seed), size)
-}
-
-fn in_week(number: u32, size: (Int, Int) = (80, 24)) -> Sitting {
-  Sitting.of(App.for_week(number), size)
-}
-
-// This presses Enter at the rules.
-fn Sitting.of(app: App, size: (Int, Int)) -> Sitting {
-  var sitting = Sitting { app, session: ui.Session.new(size) }
-  _ = sitting.press("\r")
-  sitting
-}
-
-// Returns the text on the screen after these keys.
-fn Sitting.press(edit self, keys: Str) -> Text {
-  @session.send_keys(keys, uses_alt: false)
-  @screen().text()
-}
-
-fn Sitting.screen(edit self) -> Frame {
-  @session.render((edit provider) => with ui.View = edit provider { show(edit @app) })
-}
-
 test "brushing q in mid-crossing asks first" {
-  var sitting = Sitting.new(3)
+  var sitting = past_rules(App.for_marsh(3))
   screen = sitting.press("dddq")
-  expect not sitting.session.has_quit()
+  expect not sitting.has_quit()
   expect screen.contains("Give up this crossing?")
 }
 
@@ -465,7 +432,7 @@ test "no single key ends a crossing that's under way" (
   activity: Activity,
 ) {
   set_time_limit(120s)
-  var start = Sitting.new(seed, (40, 12))
+  var start = past_rules(App.for_marsh(seed), (40, 12))
   _ = start.press(" " + steps.map(step => key_for(:walk(step))).join("") + activity.keys)
   if start.app.game.status() != :playing { return }
 
@@ -473,26 +440,26 @@ test "no single key ends a crossing that's under way" (
   for key in single_keys() {
     var sitting = copy start
     _ = sitting.press(key)
-    if sitting.session.has_quit() or sitting.app.game.turns == 0 { fatal_keys.push(key) }
+    if sitting.has_quit() or sitting.app.game.turns == 0 { fatal_keys.push(key) }
   }
 
   expect fatal_keys == []
 }
 
 test "while it asks, d, space and q do nothing, n goes back, and y quits" {
-  var sitting = Sitting.new(3)
+  var sitting = past_rules(App.for_marsh(3))
   before = sitting.press("ddd")
   question = sitting.press("q")
   for key in ["d", " ", "q"] { expect sitting.press(key) == question }
   expect sitting.press("n") == before and before.contains("turn 3")
-  expect not sitting.session.has_quit()
+  expect not sitting.has_quit()
 
   _ = sitting.press("qy")
-  expect sitting.session.has_quit()
+  expect sitting.has_quit()
 }
 
 test "Esc at the question keeps my aim" {
-  var sitting = Sitting.new(3)
+  var sitting = past_rules(App.for_marsh(3))
   expect sitting.press("dtddq").contains("Give up this crossing?")
 
   screen = sitting.press("\x1b")
@@ -502,7 +469,7 @@ test "Esc at the question keeps my aim" {
 }
 
 test "q asks at the rules too, and n goes back to them, as far down as I had read" {
-  var sitting = Sitting.new(3, each((80, 24), (40, 12)))
+  var sitting = past_rules(App.for_marsh(3), each((80, 24), (40, 12)))
   rules = sitting.press("d?sssss")
   expect rules.contains("bullfrog    9 turns")
   expect sitting.press("q").contains("Give up this crossing?")
@@ -511,7 +478,7 @@ test "q asks at the rules too, and n goes back to them, as far down as I had rea
 
 test "only y, n and Esc answer the question, and going back changes nothing" {
   set_time_limit(120s)
-  var start = Sitting.new(3, (40, 12))
+  var start = past_rules(App.for_marsh(3), (40, 12))
   before = start.press("d" + each(Activity.all).keys)
   app = start.app
   question = start.press("q")
@@ -520,7 +487,7 @@ test "only y, n and Esc answer the question, and going back changes nothing" {
   for key in single_keys() {
     var sitting = copy start
     screen = sitting.press(key)
-    expect sitting.session.has_quit() == (key == "y")
+    expect sitting.has_quit() == (key == "y")
     if key == "n" or key == "\x1b" {
       expect screen == before and sitting.app == app
     } else if key != "y" {
@@ -532,7 +499,10 @@ test "only y, n and Esc answer the question, and going back changes nothing" {
 test "I can read the whole question, whatever the terminal's size" (columns: Columns, rows: Rows) {
   set_time_limit(120s)
   size = each((Int(columns), Int(rows)), (20, 12))
-  (start, stake) = each((Sitting.new(3, size), "crossing"), (in_week(5, size), "week"))
+  (start, stake) = each(
+    (past_rules(App.for_marsh(3), size), "crossing"),
+    (past_rules(App.for_week(5), size), "week"),
+  )
   var sitting = copy start
   screen = sitting.press("d" + each("", "t", "?") + "q")
   in_the_box = screen.lines().filter_map(line => line.split_text("│").get(1)).join(" ")
@@ -541,25 +511,25 @@ test "I can read the whole question, whatever the terminal's size" (columns: Col
 
 test "before a night's first turn, q quits at once" {
   // A refused step takes no turn, and r starts the night again once I'm caught.
-  var sitting = Sitting.new(3)
+  var sitting = past_rules(App.for_marsh(3))
   _ = sitting.press(each("", "?", "td", "a", "da".repeat(40) + "r") + "q")
-  expect sitting.session.has_quit()
+  expect sitting.has_quit()
 }
 
 test "once I'm caught or have escaped, q quits at once" {
   (seed, ending) = each((u32(3), game.Status.escaped), (u32(1), game.Status.caught))
-  var sitting = Sitting.new(seed)
+  var sitting = past_rules(App.for_marsh(seed))
   bot = Bot.new(sitting.app.game)
   while sitting.app.game.status() == :playing {
     _ = sitting.press(key_for(bot.choose(sitting.app.game)))
   }
 
   _ = sitting.press(each("q", "?q"))
-  expect sitting.app.game.status() == ending and sitting.session.has_quit()
+  expect sitting.app.game.status() == ending and sitting.has_quit()
 }
 
 test "a frog isn't put down at the gate, which would hide it" {
-  var sitting = Sitting.new(3)
+  var sitting = past_rules(App.for_marsh(3))
   refused = sitting.press("dfaf")
   expect refused.contains("There's no room for a frog at the gate.") and refused.contains("turn 3")
   expect sitting.app.game.chorus.carried()?.species == :peeper
@@ -570,14 +540,14 @@ test "a frog isn't put down at the gate, which would hide it" {
 }
 
 test "a frog isn't put down on another, where the two would show as one" {
-  var sitting = Sitting.new(3)
+  var sitting = past_rules(App.for_marsh(3))
   refused = sitting.press("dfssaf")
   expect refused.contains("Another frog is sitting here.") and refused.contains("turn 5")
   expect sitting.app.game.chorus.carried()?.species == :peeper
 }
 
 test "a frog that would hop onto another lands where the kite lay" {
-  var sitting = Sitting.new(0)
+  var sitting = past_rules(App.for_marsh(0))
   screen = sitting.press("f" + "d".repeat(35) + "ssdww")
   (column, row) = find_on(screen, "@◆") else panic("I hold the kite")
   expect screen.contains("turn 41")
@@ -598,7 +568,7 @@ fn spot_text(screen: Str, column: Int, row: Int) -> Text {
 fn marsh_text(screen: Str, x: Int, y: Int) -> Text { spot_text(screen, 1 + 2 * x, 2 + y) }
 
 test "a step onto reeds hushes only the frog beside me, and the next, onto mud, hushes them all" {
-  var sitting = Sitting.new(31)
+  var sitting = past_rules(App.for_marsh(31))
   soft = sitting.press("d")
   expect marsh_text(soft, 1, 11) == "@ " and marsh_text(soft, 0, 10) == "p2"
   expect marsh_text(soft, 3, 9) is "g " | "g♪"
@@ -610,7 +580,7 @@ test "a step onto reeds hushes only the frog beside me, and the next, onto mud, 
 }
 
 test "two steps through reeds let a peeper behind me sing again" {
-  var sitting = Sitting.new(127)
+  var sitting = past_rules(App.for_marsh(127))
   for steps, behind in ["p2", "p1", "p♪"] {
     screen = sitting.press("d")
     expect marsh_text(screen, steps + 1, 7) == "@ " and screen.contains("turn {steps + 1} ")
@@ -619,14 +589,14 @@ test "two steps through reeds let a peeper behind me sing again" {
 }
 
 test "reeds show beside the marks of a silence" {
-  var sitting = Sitting.new(90)
+  var sitting = past_rules(App.for_marsh(90))
   screen = sitting.press("dddddd")
   expect marsh_text(screen, 3, 12) == `×"` and marsh_text(screen, 2, 9) == `·"`
   expect marsh_text(screen, 2, 10) == "· "
 }
 
 test "too-quiet water shows its mark, and water that's only going quiet doesn't" {
-  var sitting = Sitting.new(51)
+  var sitting = past_rules(App.for_marsh(51))
   screen = sitting.press("ddddsddwddd")
   expect screen.contains("tracks 1\n")
   for (x, y) in [(3, 7), (2, 8), (3, 8)] { expect marsh_text(screen, x, y) == "×≈" }
@@ -635,10 +605,10 @@ test "too-quiet water shows its mark, and water that's only going quiet doesn't"
 }
 
 test "reeds don't shelter a bullfrog from a pebble four spots away" {
-  var sitting = Sitting.new(8)
+  var sitting = past_rules(App.for_marsh(8))
   (home, target) = (grid.Spot { x: 3, y: 12 }, grid.Spot { x: 7, y: 12 })
   for spot in [home, target] { expect sitting.app.game.marsh.terrain_at(spot) == :reeds }
-  expect marsh_text(sitting.press(""), 3, 12) is "B " | "B♪"
+  expect marsh_text(sitting.text(), 3, 12) is "B " | "B♪"
 
   screen = sitting.press("tdddddddt")
   expect sitting.app.game.ripples.map(ripple => ripple.at) == [target]
@@ -646,7 +616,7 @@ test "reeds don't shelter a bullfrog from a pebble four spots away" {
 }
 
 test "an escape stays in view until Enter, and then a card leads to the next night" {
-  var sitting = in_week(2)
+  var sitting = past_rules(App.for_week(2))
   escaped = sitting.press(spelled(way_through_marsh_10))
   expect flowed(escaped).contains(" week 2 night 1 marsh 10 chances 3 pebbles 3 turn 98 tracks 31 ")
   expect escaped.contains("after 98 turns, with 31 tracks and 1 star.")
@@ -664,7 +634,7 @@ test "an escape stays in view until Enter, and then a card leads to the next nig
 }
 
 test "the rules are about the night that's in view, or on a card the coming one" {
-  var sitting = in_week(2)
+  var sitting = past_rules(App.for_week(2))
   expect sitting.press(spelled(way_through_marsh_10) + "?").contains("no call for 7 turns")
   expect sitting.press("\r").contains("You slip out")
 
@@ -674,7 +644,7 @@ test "the rules are about the night that's in view, or on a card the coming one"
 }
 
 test "each catch costs one chance, and the third loses the week" {
-  var sitting = in_week(5)
+  var sitting = past_rules(App.for_week(5))
   for chances in [2, 1, 0] {
     expect sitting.app.game == Game.new(25)
 
@@ -699,7 +669,7 @@ test "each catch costs one chance, and the third loses the week" {
 }
 
 test "the Enter that throws a pebble doesn't also bring up the card, and the pebble comes back" {
-  var sitting = in_week(5)
+  var sitting = past_rules(App.for_week(5))
   _ = sitting.press("d".repeat(9) + " ")
   expect sitting.press("t\r").contains("Caught after 11 turns!") and sitting.app.game.pebbles == 2
   expect sitting.press("\r\r").contains("chances 2    pebbles 3    turn 0")
@@ -722,31 +692,31 @@ test "all through a week, no single key ends it, and q asks first" {
     (u32(2), "{escape}\r"),
     (u32(2), "{escape}\r\r"),
   )
-  var start = in_week(number, (40, 12))
+  var start = past_rules(App.for_week(number), (40, 12))
   before = start.press(keys)
   for key in single_keys() {
     var sitting = copy start
     _ = sitting.press(key)
-    expect not sitting.session.has_quit() and sitting.app.week == start.app.week
+    expect not sitting.has_quit() and sitting.app.week == start.app.week
     expect sitting.app.is_under_way()
   }
 
   app = start.app
   expect start.press("q").contains("Give up this week?")
   expect start.press("\rrd" + each("n", "\x1b")) == before and start.app == app
-  expect not start.session.has_quit()
+  expect not start.has_quit()
 
   _ = start.press("qy")
-  expect start.session.has_quit()
+  expect start.has_quit()
 }
 
 test "before a week's first turn and once it's over, q quits at once" {
-  var sitting = in_week(5)
+  var sitting = past_rules(App.for_week(5))
   _ = sitting.press(each("", "?", "a", third_catch, "{third_catch}\r", "{third_catch}\rr"))
-  expect not sitting.session.has_quit()
+  expect not sitting.has_quit()
 
   _ = sitting.press("q")
-  expect sitting.session.has_quit()
+  expect sitting.has_quit()
 }
 
 // Keys that escape. The bot waits a turn longer at the gate for each try that fails.
@@ -767,9 +737,9 @@ fn winning_keys(start: Game) -> Text {
 }
 
 // Every screen that a terminal shows as I scroll down to the end.
-fn scroll_through(app: App, size: (Int, Int)) -> Set<Text> {
-  var sitting = Sitting { app, session: ui.Session.new(size) }, screens = Set<Text>()
-  var screen = sitting.press("")
+fn scroll_through(start: Sitting, size: (Int, Int)) -> Set<Text> {
+  var sitting = start.on_terminal(size), screens = Set<Text>()
+  var screen = sitting.text()
   while not screens.has(screen) {
     screens.add(screen)
     screen = sitting.press("s")
@@ -779,45 +749,41 @@ fn scroll_through(app: App, size: (Int, Int)) -> Set<Text> {
 }
 
 // Checks a screen of the marsh at 80 by 24, and that a terminal of 20 by 12 loses none of it.
-fn expect_marsh_to_fit(app: App) {
-  var shown = copy app
-  lines = type_keys(edit shown, "").lines()
+fn expect_marsh_to_fit(sitting: Sitting) {
+  lines = sitting.on_terminal((80, 24)).text().lines()
   expect lines[20].is_blank() and lines[2..20].all(line => not line.is_blank())
 
-  var sitting = Sitting { app, session: ui.Session.new((20, 12)) }
-  screen = sitting.screen()
+  screen = sitting.on_terminal((20, 12)).frame()
   small = flowed(screen.text())
   expect small.contains(flowed("{lines[0].trim().trim_prefix(title)} {lines[1]}"))
   expect small.contains(flowed(lines[21])) and small.contains("@")
-  if app.game.status() == :playing {
-    expect_danger_to_show(app.game, screen)
+  if sitting.app.game.status() == :playing {
+    expect_danger_to_show(sitting.app.game, screen)
   } else {
     expect small.contains(" q quit ")
   }
 }
 
 // Checks that a card or the rules show whole at 80 by 24, and can all be read at 20 by 12.
-fn expect_page_to_fit(app: App, lines: [Line]) {
-  var shown = copy app
+fn expect_page_to_fit(sitting: Sitting, lines: [Line]) {
   words = flowed(lines.map(line => line.map(run => run.text).join("")).join(" "))
-  expect flowed(type_keys(edit shown, "")) == words
+  expect flowed(sitting.on_terminal((80, 24)).text()) == words
 
-  seen = Set.of(
-    scroll_through(app, (20, 12)).keys().flat_map(screen => screen.words().map(word => "{word}"))
-  )
+  screens = scroll_through(sitting, (20, 12))
+  seen = Set.of(screens.keys().flat_map(screen => screen.words().map(word => "{word}")))
   expect words.words().filter(word => not seen.has(word)) == []
 }
 
 test "five escapes win the week, and every screen on the way fits, even with the longest numbers" {
   set_time_limit(240s)
   (number, first_marsh, next) = each((u32(2), 10, 3), (u32(4_294_967_295), 4_294_967_291, 0))
-  var sitting = in_week(number), rows = "", stars = 0, card = ""
+  var sitting = past_rules(App.for_week(number)), rows = "", stars = 0, card = ""
   for index, night in Night.all {
     expect sitting.app.game == Game.new(u32(first_marsh + index), night)
-    expect_page_to_fit(App.new(1, night), help_lines(night))
+    expect_page_to_fit(at_rules(App.for_marsh(1, night)), help_lines(night))
     for key in winning_keys(sitting.app.game).chars {
       _ = sitting.press("{key}")
-      expect_marsh_to_fit(sitting.app)
+      expect_marsh_to_fit(sitting)
     }
 
     (turns, tracks) = (sitting.app.game.turns, sitting.app.game.tracks)
@@ -832,13 +798,13 @@ test "five escapes win the week, and every screen on the way fits, even with the
     expect flowed(card).contains("7 quiet turns") == (night == :second)
     expect flowed(card).contains("apprentice") == (night is :second | :third | :fourth)
     expect flowed(card).contains("reach 2 spots") == (night == :fourth)
-    expect_page_to_fit(sitting.app, card_lines(sitting.app.week else panic("it's a week")))
+    expect_page_to_fit(sitting, card_lines(sitting.app.week else panic("it's a week")))
     expect (sitting.press("\r") == card) == (night == :fifth)
   }
 
   var quitter = copy sitting
   _ = quitter.press("q")
-  expect quitter.session.has_quit()
+  expect quitter.has_quit()
   expect sitting.press("n").contains("week {next} ") and sitting.app.week == Week.new(u32(next))
 }
 
@@ -860,12 +826,13 @@ test "whatever I press, my chances are three less my catches, on a screen of any
 ) {
   set_time_limit(120s)
   (opening, earlier_catches) = each(("", 0), (third_catch, 3))
-  var sitting = in_week(5, (Int(size.0) % 100, Int(size.1) % 30)), catches = earlier_catches
+  var sitting = past_rules(App.for_week(5), (Int(size.0) % 100, Int(size.1) % 30))
+  var catches = earlier_catches
   _ = sitting.press(opening)
   for press in presses.first_items(40) {
     was_playing = sitting.app.game.status() == :playing
     _ = sitting.press(press.keys)
-    if sitting.session.has_quit() { return }
+    if sitting.has_quit() { return }
 
     is_playing = sitting.app.game.status() == :playing
     if was_playing and not is_playing { catches += 1 }
@@ -882,7 +849,7 @@ test "whatever I press, my chances are three less my catches, on a screen of any
 fn last_line(screen: Str) -> Text { screen.trim().lines().last()?.trim() else "" }
 
 test "the line of keys gives way to a man who's near, but has scrolled out of view" {
-  var sitting = in_week(26, (20, 12))
+  var sitting = past_rules(App.for_week(26), (20, 12))
   expect last_line(sitting.press("da".repeat(4))) == "? help   q quit"
 
   // The heading has four rows, and so has the marsh.
@@ -891,19 +858,19 @@ test "the line of keys gives way to a man who's near, but has scrolled out of vi
   expect flowed(lines[8..11].join(" ")) == flowed(warden_warning)
   expect lines[11].trim() == "W →1 ↓3"
 
-  var wide = in_week(26)
+  var wide = past_rules(App.for_week(26))
   expect last_line(wide.press("da".repeat(7))).starts_with("arrows creep")
 }
 
 test "the warden is listed before the apprentice, and neither while I aim" {
-  var sitting = Sitting.of(App.new(23, :third), (20, 12))
+  var sitting = past_rules(App.for_marsh(23, :third), (20, 12))
   expect last_line(sitting.press("dddddd")) == "W →8 ↓1  A →5 ↓6"
   expect flowed(sitting.press("t")).ends_with(" arrows aim t throw esc cancel ")
   expect last_line(sitting.press("\x1b")) == "W →8 ↓1  A →5 ↓6"
 }
 
 test "a man who's in view isn't listed" {
-  var sitting = Sitting.of(App.new(43, :third), (20, 12))
+  var sitting = past_rules(App.for_marsh(43, :third), (20, 12))
   screen = sitting.press("dddddddd")
   expect screen.contains("W") and last_line(screen) == "A →3 ↓7"
 }
@@ -916,14 +883,14 @@ test bearing {
 }
 
 test "once I'm caught, the keys show even if the other man is near and out of view" {
-  var sitting = Sitting.of(App.new(23, :third), (20, 12))
+  var sitting = past_rules(App.for_marsh(23, :third), (20, 12))
   screen = sitting.press("dddddd" + "ad".repeat(20))
-  expect men_near(sitting.app.game).size > men_in_marsh(sitting.screen()).size
+  expect men_near(sitting.app.game).size > men_in_marsh(sitting.frame()).size
   expect flowed(screen).ends_with(" r try this marsh again n next marsh q quit ")
 }
 
 test "the men are still listed under a refused key's message" {
-  var sitting = Sitting.of(App.new(23, :third), (20, 12))
+  var sitting = past_rules(App.for_marsh(23, :third), (20, 12))
   screen = sitting.press("dddddddd")
   expect flowed(screen).ends_with(" The water is too deep for you. W →5 ↓1 A →3 ↓6 ")
 }
@@ -1012,8 +979,13 @@ test "after any turn, a terminal of any size shows the danger that I'm in" (
   whims: List<Whim>,
 ) {
   set_time_limit(240s)
-  start = if night is some(practice) { App.new(number, practice) } else { App.for_week(number) }
-  var sitting = Sitting.of(start, (columns, rows)), waits_at_kite = 0
+  start = if night is some(practice) {
+    App.for_marsh(number, practice)
+  } else {
+    App.for_week(number)
+  }
+
+  var sitting = past_rules(start, (columns, rows)), waits_at_kite = 0
   bot = Bot.new(start.game)
   for move in 0..200 {
     before = sitting.app.game
@@ -1029,19 +1001,19 @@ test "after any turn, a terminal of any size shows the danger that I'm in" (
 
     after = sitting.app.game
     if after.status() != :playing { return }
-    if after.turns > before.turns { expect_danger_to_show(after, sitting.screen()) }
+    if after.turns > before.turns { expect_danger_to_show(after, sitting.frame()) }
   }
 }
 
 test "the message sends me to the kite, offers a frog that's in reach, and then says what it's for" {
-  var sitting = Sitting.new(3)
-  expect sitting.press("").contains("Fetch your kite from the east.")
+  var sitting = past_rules(App.for_marsh(3))
+  expect sitting.text().contains("Fetch your kite from the east.")
   expect sitting.press("d").contains("A peeper is within reach. Press f to carry it.")
   expect sitting.press("f").contains("The peeper in your hands doesn't feel your footsteps.")
 }
 
 test "once I hold the kite, a frog beside me isn't offered" {
-  var sitting = Sitting.new(10)
+  var sitting = past_rules(App.for_marsh(10))
   screen = sitting.press(spelled("14d 3s 22d 11w 11a"))
   expect screen.contains("turn 61 ") and screen.contains("@◆")
   expect screen.lines()[21].trim() == "Get back to the gate."
@@ -1052,7 +1024,7 @@ test "once I hold the kite, a frog beside me isn't offered" {
 }
 
 test "I win at the gate, even with the warden beside me" {
-  var sitting = Sitting.new(10)
+  var sitting = past_rules(App.for_marsh(10))
   screen = sitting.press(spelled("14d 3s 22d 11w 15a 2w 10a 3s 11a 6s") + "wswswss")
   (me, warden) = (sitting.app.game.player, sitting.app.game.watch.warden.at)
   expect me == sitting.app.game.marsh.gate and (warden.x - me.x, warden.y - me.y) == (1, -1)
@@ -1060,7 +1032,7 @@ test "I win at the gate, even with the warden beside me" {
 }
 
 test "waiting or pressing f while I aim puts the pebble away, and then acts as usual" {
-  var sitting = Sitting.new(3)
+  var sitting = past_rules(App.for_marsh(3))
   waited = sitting.press("tdd.")
   expect not waited.contains("><") and waited.contains("pebbles 3    turn 1 ")
 
@@ -1070,21 +1042,21 @@ test "waiting or pressing f while I aim puts the pebble away, and then acts as u
 }
 
 test "after the last marsh, n goes on to marsh 0, and keeps the night" {
-  var sitting = Sitting.of(App.new(4_294_967_295, :fifth), (80, 24))
+  var sitting = past_rules(App.for_marsh(4_294_967_295, :fifth))
   expect sitting.press("da".repeat(40)).contains("Caught after")
   expect sitting.press("n").contains("marsh 0    pebbles 3    turn 0 ")
   expect sitting.press("?").contains("within 2 spots")
 }
 
 test "a man whose letter is cut off is listed, though his ! shows" {
-  var sitting = Sitting.new(57, (22, 12))
+  var sitting = past_rules(App.for_marsh(57), (22, 12))
   screen = sitting.press(spelled("13d"))
-  expect find_on(screen, "!")?.0 == 0 and men_in_marsh(sitting.screen()).is_empty()
+  expect find_on(screen, "!")?.0 == 0 and men_in_marsh(sitting.frame()).is_empty()
   expect last_line(screen) == "W ←6"
 }
 
 test "after a catch, the card offers the same night again, and counts the chances that are left" {
-  var sitting = in_week(5)
+  var sitting = past_rules(App.for_week(5))
   caught = sitting.press(first_catch)
   expect caught.contains("Caught after") and last_line(caught) == "enter next   q quit"
 

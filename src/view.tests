@@ -1,8 +1,8 @@
 import ./balance { Bot }
 import ./game { Action }
-import ./view/sitting { Sitting, at_rules, past_rules }
-
-const right = "\x1b[C"
+import ./view/moves { first_catch, key_for, spelled, third_catch, way_through_marsh_10 }
+import ./view/reading { find_on, flowed, last_line, marsh_text, spot_text }
+import ./view/sitting { Columns, Rows, Sitting, at_rules, past_rules }
 
 test "the screen shows me, the kite and the keys" {
   expect past_rules(App.for_marsh(1)).text().contains(each("@", "◆~", "q quit", "turn 0"))
@@ -10,17 +10,8 @@ test "the screen shows me, the kite and the keys" {
 
 test "arrows, wasd and hjkl all walk" {
   var sitting = past_rules(App.for_marsh(1))
-  screen = sitting.press(each(right, "d", "l"))
+  screen = sitting.press(each("\x1b[C", "d", "l"))
   expect sitting.app.game.player.x == 1 and screen.contains("╫╫@") and screen.contains("turn 1")
-}
-
-// The column and row where this first shows.
-fn find_on(screen: Str, mark: Str) -> (Int, Int)? {
-  for row, line in screen.lines() {
-    if line.cut_text(mark) is (before, some(_)) { return (before.char_count(), row) }
-  }
-
-  none
 }
 
 test "each direction key moves me, or my aim, the way that it points on the screen" {
@@ -201,15 +192,6 @@ test "a stroll can catch me at the gate, though I've made no sound" {
   expect not sitting.app.game.watch.any_man(man => man.is_hunting())
 }
 
-table key_for(action: Action) -> Str {
-  :walk(:north)         => "w"
-  :walk(:south)         => "s"
-  :walk(:west)          => "a"
-  :walk(:east)          => "d"
-  :pick_up or :put_down => "f"
-  else                  => " "
-}
-
 test "all through a night, the keys play the game and the messages say how it stands" {
   (seed, ending) = each((u32(3), game.Status.escaped), (u32(1), game.Status.caught))
   var sitting = past_rules(App.for_marsh(seed)), night = Game.new(seed)
@@ -260,18 +242,6 @@ test "the warning says who's hunting, and W shows where the two share a spot" {
 
   expect hunts.size == 4 and meetings > 0
 }
-
-// Spells out keys that are written as in "14d 3s".
-fn spelled(moves: Str) -> Text {
-  moves.words()
-    .map(move => {
-      times = move[..move.size - 1].to_int() else panic("a move begins with a count")
-      move[move.size - 1..].repeat(times)
-    })
-    .join("")
-}
-
-const way_through_marsh_10 = "14d 3s 22d 11w 15a 2w 10a 3s 11a 7s"
 
 test "an escape's message gives my tracks and stars" {
   var sitting = past_rules(App.for_marsh(10))
@@ -339,13 +309,6 @@ test "on a small terminal, I can scroll down to the last of the rules" {
 test "a narrow terminal still counts my pebbles" {
   expect past_rules(App.for_marsh(1), (40, 12)).press("tt").contains("pebbles 2")
 }
-
-// Each of these is from the smallest that's of any use to a little more than the game needs.
-type Columns = Int where 20 <= it <= 84
-type Rows = Int where 12 <= it <= 26
-
-// The words of some text, with one space before and after each, wherever its rows broke.
-fn flowed(text: Str) -> Text { " " + text.words().list().join(" ") + " " }
 
 test "I can read every word of the rules, whatever the terminal's size" (
   columns: Columns,
@@ -558,15 +521,6 @@ test "a frog that would hop onto another lands where the kite lay" {
   expect spot_text(screen, column, row + 1) == "g5" and spot_text(screen, column, row + 2) == "B8"
 }
 
-// The two characters of the spot that starts at this column and row.
-fn spot_text(screen: Str, column: Int, row: Int) -> Text {
-  chars = screen.lines()[row].pad_end(column + 2).char_list()
-  "{chars[column]}{chars[column + 1]}"
-}
-
-// The two characters of a spot of the marsh, on a screen of 80 by 24.
-fn marsh_text(screen: Str, x: Int, y: Int) -> Text { spot_text(screen, 1 + 2 * x, 2 + y) }
-
 test "a step onto reeds hushes only the frog beside me, and the next, onto mud, hushes them all" {
   var sitting = past_rules(App.for_marsh(31))
   soft = sitting.press("d")
@@ -674,10 +628,6 @@ test "the Enter that throws a pebble doesn't also bring up the card, and the peb
   expect sitting.press("t\r").contains("Caught after 11 turns!") and sitting.app.game.pebbles == 2
   expect sitting.press("\r\r").contains("chances 2    pebbles 3    turn 0")
 }
-
-// In week 5, ten steps east get me caught.
-const first_catch = "dddddddddd"
-const third_catch = "{first_catch}\r\r{first_catch}\r\r{first_catch}"
 
 test "all through a week, no single key ends it, and q asks first" {
   set_time_limit(120s)
@@ -845,8 +795,6 @@ test "whatever I press, my chances are three less my catches, on a screen of any
     expect week.chances == 3 - catches and week.wins.is_empty()
   }
 }
-
-fn last_line(screen: Str) -> Text { screen.trim().lines().last()?.trim() else "" }
 
 test "the line of keys gives way to a man who's near, but has scrolled out of view" {
   var sitting = past_rules(App.for_week(26), (20, 12))

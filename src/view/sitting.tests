@@ -4,6 +4,10 @@ import extra/tui { Frame }
 import ../app { App }
 import ../view
 
+// Each of these is from the smallest that's of any use to a little more than the game needs.
+pub type Columns = Int where 20 <= it <= 84
+pub type Rows = Int where 12 <= it <= 26
+
 // A terminal that stays open between keys, so it remembers how far a page has scrolled.
 pub type Sitting { pub readonly app: App, session: ui.Session }
 

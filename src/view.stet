@@ -9,14 +9,14 @@ import ./nights { Night }
 import ./scene
 import ./weeks { Week }
 
-const title = "A Hole in the Chorus"
+pub const title = "A Hole in the Chorus"
 const text_color: Color = :rgb(200, 210, 215)
 const faint_color: Color = :rgb(125, 140, 150)
 
 // The rules and the card wrap at this width, even on a wide terminal.
 const page_width = 72
 
-type Line = List<Run>
+pub type Line = List<Run>
 
 table keys_for(direction: Direction) -> [Key; 3] {
   :north => [:up, :char('w'), :char('k')]

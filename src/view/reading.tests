@@ -1,5 +1,7 @@
 // How the tests read the text of a screen.
 
+pub const warden_warning = "Too quiet! The warden is striding toward a silence."
+
 // The words of some text, with one space before and after each, wherever its rows broke.
 pub fn flowed(text: Str) -> Text { " " + text.words().list().join(" ") + " " }
 

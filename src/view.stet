@@ -357,7 +357,7 @@ fn show_page(name: Str, paragraphs: [Line]) {
   })
 }
 
-fn help_lines(night: Night) -> List<Line> {
+pub fn help_lines(night: Night) -> List<Line> {
   blank: Line = [plain(" ")]
   var lines: List<Line> = [
     [bold(title, scene.lantern_color), plain("    Press Enter to creep in.")],
@@ -428,7 +428,7 @@ fn help_lines(night: Night) -> List<Line> {
 
 fn key_line(key: Str, effect: Str) -> Line { [bold(key.pad_end(8)), plain(effect)] }
 
-fn card_lines(week: Week) -> List<Line> {
+pub fn card_lines(week: Week) -> List<Line> {
   blank: Line = [plain(" ")]
   headline = if week.is_won() {
     "You won the week!"

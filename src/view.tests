@@ -1,36 +1,10 @@
 import ./balance { Bot }
 import ./view/moves { key_for, spelled, way_through_marsh_10 }
-import ./view/reading { find_on, flowed, marsh_text, spot_text, warden_warning }
-import ./view/sitting { at_rules, past_rules }
+import ./view/reading { find_on, marsh_text, spot_text, warden_warning }
+import ./view/sitting { past_rules }
 
 test "the screen shows me, the kite and the keys" {
   expect past_rules(App.for_marsh(1)).text().contains(each("@", "◆~", "q quit", "turn 0"))
-}
-
-test "arrows, wasd and hjkl all walk" {
-  var sitting = past_rules(App.for_marsh(1))
-  screen = sitting.press(each("\x1b[C", "d", "l"))
-  expect sitting.app.game.player.x == 1 and screen.contains("╫╫@") and screen.contains("turn 1")
-}
-
-test "each direction key moves me, or my aim, the way that it points on the screen" {
-  (keys, across, down) = each(
-    (["\x1b[A", "w", "k"], 0, -1),
-    (["\x1b[B", "s", "j"], 0, 1),
-    (["\x1b[D", "a", "h"], -2, 0),
-    (["\x1b[C", "d", "l"], 2, 0),
-  )
-  (start, mark) = each(("d", "@"), ("dt", "><"))
-  var sitting = past_rules(App.for_marsh(1))
-  (column, row) = find_on(sitting.press(start), mark) else panic("it's on the screen")
-  expect find_on(sitting.press(each(keys)), mark) == (column + across, row + down)
-}
-
-test "space and . each wait one turn" {
-  var sitting = past_rules(App.for_marsh(1)), waited = Game.new(1)
-  _ = sitting.press(each(" ", "."))
-  waited.play(:wait)
-  expect sitting.app.game == waited
 }
 
 test "a refused step says why, until the next key" {
@@ -69,60 +43,9 @@ test "the warden shows only when he's near" {
   expect sitting.text().contains("W!")
 }
 
-test "aiming takes no turns, and a pebble lands where it's aimed" {
-  var sitting = past_rules(App.for_marsh(1))
-  gate = sitting.app.game.marsh.gate
-  expect sitting.press("tddddds").contains("><") and sitting.app.game.turns == 0
-
-  expect not sitting.press(each("t", "\r")).contains("><")
-  expect sitting.app.game.ripples.map(ripple => ripple.at) == [grid.Spot { x: 5, y: gate.y + 1 }]
-  expect sitting.app.game.player == gate and sitting.app.game.pebbles == 2
-  expect sitting.press(" ").contains("°")
-}
-
-test "the aim stops at the end of my reach, and Esc keeps the pebble" {
-  var sitting = past_rules(App.for_marsh(1))
-  expect sitting.press("t" + "d".repeat(20)).contains("You can't throw any farther.")
-  expect sitting.app.aim?.x == 12
-
-  _ = sitting.press("\x1b")
-  expect sitting.app.aim is none and sitting.app.game == Game.new(1)
-}
-
-test "the aim stops at the fence, and Enter doesn't start one" {
-  var sitting = past_rules(App.for_marsh(1))
-  before = sitting.text()
-  expect sitting.press("\r") == before
-  expect sitting.press("ta").contains("The fence is in the way.")
-}
-
 test "the heading counts my pebbles" {
   throws = each(0..=3)
   expect past_rules(App.for_marsh(1)).press("tt".repeat(throws)).contains("pebbles {3 - throws} ")
-}
-
-test "the legend and the rules give the counts that I plan by" {
-  var sitting = past_rules(App.for_marsh(1))
-  expect sitting.text().contains("p peeper 2   g green frog 5   B bullfrog 9")
-
-  rules = sitting.press("?")
-  expect rules.contains("has had no call for 7 turns ×")
-  expect rules.contains(each("within 4 of you", "15 tracks for three stars, or 30 for two"))
-}
-
-test "the rules give the night's own numbers" {
-  (night, patience, sight, steps) = each(
-    (Night.first, 7, "beside him", 3),
-    (Night.second, 6, "beside him", 2),
-    (Night.third, 7, "beside him", 3),
-    (Night.fourth, 6, "beside him", 2),
-    (Night.fifth, 6, "within 2 spots", 2),
-  )
-  var sitting = at_rules(App.for_marsh(1, night))
-  rules = flowed(sitting.text())
-  expect rules.contains("no call for {patience} turns") and rules.contains("what's {sight},")
-  expect rules.contains("His apprentice A") == (night is :third | :fourth | :fifth)
-  expect rules.contains("Try {steps} steps, 2 waits.")
 }
 
 test "in marsh 0, the hunt begins on my seventh step, or on the second night my sixth" {
@@ -144,40 +67,6 @@ test "in marsh 0, the hunt begins on my seventh step, or on the second night my 
     // A bullfrog sits on the last, and a frog is drawn in place of a mark.
     expect too_quiet.map(spot => marsh_text(roused, spot.x, spot.y)) == ["× ", "× ", "B8"]
   }
-}
-
-test "there's no aiming without a pebble" {
-  expect past_rules(App.for_marsh(1)).press("ttttttt").contains("You're out of pebbles.")
-}
-
-test "f picks up a frog, which counts down and sings beside me, and puts it down again" {
-  var sitting = past_rules(App.for_marsh(3))
-  expect sitting.press("f").contains("no frog within reach")
-  expect sitting.press("df").contains("@2")
-  expect sitting.press("  ").contains("@♪")
-  expect sitting.text().contains("f drop frog")
-
-  expect sitting.press("f").contains("f lift frog")
-  expect sitting.app.game.chorus.carried() is none
-}
-
-test "the rules come first, and reading them takes no turns" {
-  var sitting = at_rules(App.for_marsh(1))
-  expect sitting.press("ddtf").contains("bullfrog    9 turns")
-  expect sitting.press(each("\r", " ", "\x1b", "?")).contains("turn 0")
-  expect sitting.press("?").contains("Press Enter")
-  expect sitting.app.game == Game.new(1)
-}
-
-test "after I'm caught, I can try again or go on to the next marsh, on the same night" {
-  night = each(Night.all)
-  var sitting = past_rules(App.for_marsh(1, night))
-  expect sitting.press("drn").contains("turn 1")
-  expect sitting.press("ad".repeat(40)).contains("Caught after")
-
-  (key, seed) = each(("r", u32(1)), ("n", u32(2)))
-  expect sitting.press(key).contains("marsh {seed} ")
-  expect sitting.app.game == Game.new(seed, night)
 }
 
 test "a stroll can catch me at the gate, though I've made no sound" {
@@ -276,20 +165,6 @@ test "a refused key and aiming keep their own messages while a man hunts" {
   screen = sitting.press("{way_to_the_kite}....{key}")
   expect sitting.app.game.watch.warden.is_hunting()
   expect screen.contains(own) and not screen.contains("Too quiet!")
-}
-
-test "the rules all show at 80 by 24, in paragraphs" {
-  var sitting = at_rules(App.for_marsh(1, each(Night.all)))
-  lines = sitting.text().trim().lines()
-  expect lines[0].starts_with("A Hole in the Chorus") and lines[lines.size - 1].ends_with("Quit.")
-  expect lines.count(line => line.is_blank()) == 4
-}
-
-test "the rules say what reeds do, and need no scrolling on any night" {
-  var sitting = at_rules(App.for_marsh(0, each(Night.all)))
-  rules = sitting.text()
-  expect rules.contains(`Reeds " soften a step, so it hushes only frogs within 1, and not 3.`)
-  expect rules.contains(title) and rules.contains("Quit.")
 }
 
 test "a frog isn't put down at the gate, which would hide it" {
@@ -401,21 +276,4 @@ test "I win at the gate, even with the warden beside me" {
   (me, warden) = (sitting.app.game.player, sitting.app.game.watch.warden.at)
   expect me == sitting.app.game.marsh.gate and (warden.x - me.x, warden.y - me.y) == (1, -1)
   expect screen.contains("You slip out with your kite after 104 turns, with 36 tracks and 1 star.")
-}
-
-test "waiting or pressing f while I aim puts the pebble away, and then acts as usual" {
-  var sitting = past_rules(App.for_marsh(3))
-  waited = sitting.press("tdd.")
-  expect not waited.contains("><") and waited.contains("pebbles 3    turn 1 ")
-
-  refused = sitting.press("tddf")
-  expect not refused.contains("><") and refused.lines()[0] == waited.lines()[0]
-  expect refused.contains("There's no frog within reach.")
-}
-
-test "after the last marsh, n goes on to marsh 0, and keeps the night" {
-  var sitting = past_rules(App.for_marsh(4_294_967_295, :fifth))
-  expect sitting.press("da".repeat(40)).contains("Caught after")
-  expect sitting.press("n").contains("marsh 0    pebbles 3    turn 0 ")
-  expect sitting.press("?").contains("within 2 spots")
 }

@@ -10,7 +10,7 @@ pub type App {
   // This is none in practice. It counts a crossing on the turn that the crossing ends.
   pub readonly week: Week? = none,
   pub readonly is_reading_card: Bool = false,
-  pub readonly is_reading_help: Bool = false,
+  pub readonly is_reading_rules: Bool = false,
   pub readonly is_asking_to_quit: Bool = false,
   // Where a pebble would land, while the player is aiming one.
   pub readonly aim: Spot? = none,
@@ -64,11 +64,11 @@ spec fn keeps_crossing(before: Game, after: Game) -> Bool {
 }
 
 pub fn App.for_marsh(seed: u32, night: Night = :first) -> App {
-  App { seed, game: Game.new(seed, night), is_reading_help: true }
+  App { seed, game: Game.new(seed, night), is_reading_rules: true }
 }
 
 pub fn App.for_week(number: u32) -> App {
-  App { ..App.on_coming_night(Week.new(number)), is_reading_help: true }
+  App { ..App.on_coming_night(Week.new(number)), is_reading_rules: true }
 }
 
 fn App.on_coming_night(week: Week) -> App {
@@ -108,7 +108,7 @@ pub fn App.night(self) -> Night {
   @game.watch.night
 }
 
-pub fn App.toggle_help(edit self) { @is_reading_help = not @is_reading_help }
+pub fn App.toggle_rules(edit self) { @is_reading_rules = not @is_reading_rules }
 
 // Whether quitting now would throw a crossing or a week away.
 pub fn App.is_under_way(self) -> Bool {

@@ -1,22 +1,15 @@
 // What the screen shows around the marsh, and what each key does.
 import extra/term_ui as ui
-import extra/tui { Color, Frame, Key, Run, Style }
+import extra/tui { Frame, Key, Run, Style }
 import ./app { App }
 import ./frogs { Species }
 import ./game { Game }
 import ./grid { Direction }
-import ./nights { Night }
 import ./scene
-import ./weeks { Week }
-
-pub const title = "A Hole in the Chorus"
-const text_color: Color = :rgb(200, 210, 215)
-const faint_color: Color = :rgb(125, 140, 150)
-
-// The rules and the card wrap at this width, even on a wide terminal.
-const page_width = 72
-
-pub type Line = List<Run>
+import ./view/card_page
+import ./view/lettering { Line, bold, faint_color, frog_letter, hints, plain, title }
+import ./view/page
+import ./view/rules_page
 
 table keys_for(direction: Direction) -> [Key; 3] {
   :north => [:up, :char('w'), :char('k')]
@@ -44,18 +37,18 @@ pub fn show(edit app: App) {
     if app.is_under_way() { app.ask_to_quit() } else { ui.quit() }
   }
 
-  if app.is_reading_help {
-    handle_help_keys(edit app)
+  if app.is_reading_rules {
+    handle_rules_keys(edit app)
   } else if app.is_reading_card {
     handle_card_keys(edit app)
   } else {
     handle_marsh_keys(edit app)
   }
 
-  if app.is_reading_help {
-    show_page("rules", help_lines(app.night()))
+  if app.is_reading_rules {
+    page.show(rules_page.name, rules_page.paragraphs(app.night()))
   } else if app.is_reading_card and app.week is some(week) {
-    show_page("card", card_lines(week))
+    page.show(card_page.name, card_page.paragraphs(week))
   } else {
     ui.canvas((edit frame) => draw_marsh(edit frame, app))
   }
@@ -75,23 +68,23 @@ fn show_quit_question(edit app: App) {
   })
 }
 
-fn handle_scrolling_keys(page: Str) {
+fn handle_scrolling_keys(page_name: Str) {
   for direction in [Direction.north, :south] {
     for key in keys_for(direction) {
-      if ui.is_pressed(key) { ui.scroll_by(page, direction.dy) }
+      if ui.is_pressed(key) { ui.scroll_by(page_name, direction.dy) }
     }
   }
 }
 
-fn handle_help_keys(edit app: App) {
-  handle_scrolling_keys("rules")
+fn handle_rules_keys(edit app: App) {
+  handle_scrolling_keys(rules_page.name)
   for key in [Key.enter, :escape, :char(' '), :char('?')] {
-    if ui.is_pressed(key) { app.toggle_help() }
+    if ui.is_pressed(key) { app.toggle_rules() }
   }
 }
 
 fn handle_card_keys(edit app: App) {
-  handle_scrolling_keys("card")
+  handle_scrolling_keys(card_page.name)
   handle_common_keys(edit app)
 }
 
@@ -113,7 +106,7 @@ fn handle_marsh_keys(edit app: App) {
 }
 
 fn handle_common_keys(edit app: App) {
-  if ui.is_pressed(:char('?')) { app.toggle_help() }
+  if ui.is_pressed(:char('?')) { app.toggle_rules() }
   if ui.is_pressed(:enter) { app.go_on() }
   if ui.is_pressed(:char('r')) { app.start_over(ahead: 0) }
   if ui.is_pressed(:char('n')) { app.start_over(ahead: 1) }
@@ -152,14 +145,6 @@ fn fits(line: [Run], columns: Size) -> Bool { tui.row_width(line) <= columns }
 
 fn put_centered(edit frame: Frame, row: Int, line: [Run]) {
   frame.put_row(max(frame.columns - tui.row_width(line), 0) / 2, row, line)
-}
-
-fn plain(text: Str, color: Color = text_color) -> Run {
-  Run { text, style: Style { color, background: scene.night } }
-}
-
-fn bold(text: Str, color: Color = text_color) -> Run {
-  Run { text, style: Style { color, background: scene.night, bold: true } }
 }
 
 fn heading(app: App, columns: Size) -> List<Line> {
@@ -262,10 +247,6 @@ fn advice(night: Game) -> Run {
   plain(if night.has_kite { "Get back to the gate." } else { "Fetch your kite from the east." })
 }
 
-fn frog_letter(species: Species) -> Run {
-  bold(scene.letter(species), scene.frog_color(species, true))
-}
-
 // This leaves out what there's no room for, since it's all in the rules too.
 fn legend(columns: Size) -> Line {
   species = Species.all.flat_map(each_species => {
@@ -287,16 +268,16 @@ fn legend(columns: Size) -> Line {
 
 fn key_help(app: App, columns: Size) -> Line {
   if app.game.status() != :playing {
-    if app.week is not none { return key_list([("enter", "next"), ("q", "quit")]) }
-    return key_list([("r", "try this marsh again"), ("n", "next marsh"), ("q", "quit")])
+    if app.week is not none { return hints([("enter", "next"), ("q", "quit")]) }
+    return hints([("r", "try this marsh again"), ("n", "next marsh"), ("q", "quit")])
   }
 
   if app.aim is not none {
-    return key_list([("arrows", "aim"), ("t", "throw"), ("esc", "cancel")])
+    return hints([("arrows", "aim"), ("t", "throw"), ("esc", "cancel")])
   }
 
   frog = if app.game.chorus.carried() is none { "lift frog" } else { "drop frog" }
-  every_key = key_list([
+  every_key = hints([
     ("arrows", "creep"),
     ("space", "wait"),
     ("f", frog),
@@ -305,7 +286,7 @@ fn key_help(app: App, columns: Size) -> Line {
     ("q", "quit"),
   ])
 
-  if fits(every_key, columns) { every_key } else { key_list([("?", "help"), ("q", "quit")]) }
+  if fits(every_key, columns) { every_key } else { hints([("?", "help"), ("q", "quit")]) }
 }
 
 // Where to find the men who are near but have scrolled out of the marsh's window, if any have.
@@ -331,145 +312,4 @@ fn bearing(letter: Str, east: Int, south: Int) -> Text {
   }
 
   parts.join(" ")
-}
-
-fn key_list(keys: [(Str, Str)]) -> Line {
-  keys.flat_map(((key, effect)) => [bold(" {key}"), plain(" {effect}  ", faint_color)])
-}
-
-fn show_page(name: Str, paragraphs: [Line]) {
-  ui.with_size((columns, rows) => {
-    // This leaves room for a scrollbar.
-    width = (columns - 2).clamp(1, page_width)
-    lines = paragraphs.flat_map(line => tui.wrap(line, width))
-    padding = (max(columns - 2 - width, 0) / 2, max(rows - lines.size, 0) / 2)
-    ui.column(
-      width: :fill,
-      height: :fill,
-      padding: padding,
-      style: Style { color: text_color, background: scene.night },
-      () => {
-        ui.scroll(name, takes_focus: false, () => {
-          for line in lines { ui.styled_text(line) }
-        })
-      },
-    )
-  })
-}
-
-pub fn help_lines(night: Night) -> List<Line> {
-  blank: Line = [plain(" ")]
-  var lines: List<Line> = [
-    [bold(title, scene.lantern_color), plain("    Press Enter to creep in.")],
-    blank,
-    [
-      plain("You "),
-      bold("@", scene.player_color),
-      plain(" have come to fetch your kite "),
-      bold("◆~", scene.kite_color),
-      plain(" and slip back out of the gate ╫╫."),
-    ],
-    [plain("Footsteps hush the frogs, and each needs its own count of calm turns:")],
-    blank,
-  ]
-  for species in Species.all {
-    label = species.label.pad_end(12)
-    lines.push([plain("    "), frog_letter(species), plain("  {label}{species.recovery} turns")])
-  }
-
-  sight = if night.reach == 1 { "beside him" } else { "within {night.reach} spots" }
-
-  // A peeper is quiet for these steps and the first wait, and may have paused for two turns before.
-  steps = night.patience - 4
-  lines += [
-    blank,
-    [
-      plain("Reeds "),
-      bold("\"", scene.reed_color),
-      plain(" soften a step, so it hushes only frogs within "),
-      plain("{frogs.soft_step_radius}, and not {frogs.footstep_radius}."),
-    ],
-    [
-      plain("The warden "),
-      bold("W", scene.lantern_color),
-      plain(" sees only what's {sight}, but he listens. When a patch "),
-      plain("has had no call for {night.patience} turns "),
-      bold("×", scene.alarm_color),
-      plain(", he wades over at twice your pace. His boots hush frogs too, so from far off "),
-      plain("you can see the hole he makes. A patch that's only going quiet is marked "),
-      bold("·", scene.warning_color),
-      plain("."),
-    ],
-  ]
-  if night.has_apprentice {
-    lines.push([
-      plain("His apprentice "),
-      bold("A", scene.lantern_color),
-      plain(" does the same, and a silence draws the nearer man."),
-    ])
-  }
-
-  lines + [
-    [
-      plain(
-        "A turn that ends with a too-quiet spot within {game.track_radius} of you leaves a track. "
-      ),
-      plain("Escape with up to {game.three_star_tracks} tracks for three stars, "),
-      plain("or {game.two_star_tracks} for two."),
-    ],
-    blank,
-    key_line("arrows", "Creep. So do wasd and hjkl."),
-    key_line("space", "Wait, and let bold frogs fill your gap. Try {steps} steps, 2 waits."),
-    key_line("f", "Carry a frog to sing for you. The kite will need both hands."),
-    key_line("t", "Aim a pebble, and again to toss it and make a false silence."),
-    key_line("q", "Quit."),
-  ]
-}
-
-fn key_line(key: Str, effect: Str) -> Line { [bold(key.pad_end(8)), plain(effect)] }
-
-pub fn card_lines(week: Week) -> List<Line> {
-  blank: Line = [plain(" ")]
-  headline = if week.is_won() {
-    "You won the week!"
-  } else if week.is_over() {
-    "The week is lost."
-  } else {
-    "Press Enter to start night {week.night().number()}."
-  }
-
-  var lines: List<Line> = [
-    [bold("Week {week.number}", scene.lantern_color), plain("    {headline}")],
-    blank,
-  ]
-  for index, win in week.wins {
-    turns = win.turns.with_noun("turn", "turns")
-    tracks = win.tracks.with_noun("track", "tracks")
-    lines.push([
-      plain("Night {index + 1}: marsh {win.marsh}, {turns}, {tracks}, "),
-      bold(win.stars().with_noun("star", "stars"), scene.kite_color),
-    ])
-  }
-
-  stars = week.stars().with_noun("star", "stars")
-  chances = week.chances.with_noun("chance", "chances")
-  lines += [[plain("You have {stars} of {weeks.most_stars}, and {chances} left.")], blank]
-  if week.is_over() {
-    return lines + [key_list([("r", "try this week again"), ("n", "next week"), ("q", "quit")])]
-  }
-
-  lines
-    + [[plain(forecast(week))], blank, key_list([("enter", "start"), ("?", "help"), ("q", "quit")])]
-}
-
-fn forecast(week: Week) -> Text {
-  night = week.night()
-  men = if night.has_apprentice {
-    "The warden and his apprentice are both out, and their lanterns reach"
-  } else {
-    "The warden is out alone, and his lantern reaches"
-  }
-
-  "Night {night.number()} is in marsh {week.marsh()}, where {night.patience} quiet turns will now be "
-    + "too many. {men} {Int(night.reach).with_noun("spot", "spots")}."
 }

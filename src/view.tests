@@ -1,4 +1,5 @@
 // What the marsh shows as I play. Each other part of the screen has its tests in src/view/.
+import ./nights { Night }
 import ./view/reading { find_on, marsh_text, spot_text }
 import ./view/sitting { past_rules }
 

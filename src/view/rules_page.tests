@@ -1,8 +1,6 @@
 // What the rules page says, and that it fits.
 import ../app { App }
 import ../game { Game }
-import ../nights { Night }
-import ../view
 import ./reading { flowed }
 import ./sitting { at_rules, past_rules }
 
@@ -42,7 +40,7 @@ test "the rules say what reeds do, and need no scrolling on any night" {
   var sitting = at_rules(App.for_marsh(0, each(Night.all)))
   rules = sitting.text()
   expect rules.contains(`Reeds " soften a step, so it hushes only frogs within 1, and not 3.`)
-  expect rules.contains(view.title) and rules.contains("Quit.")
+  expect rules.contains(title) and rules.contains("Quit.")
 }
 
 test "the rules all show at 80 by 24, in paragraphs" {

@@ -13,7 +13,7 @@ pub type Sitting { pub readonly app: App, session: ui.Session }
 
 // Starts a run, and stays at the rules page that it opens on.
 pub fn at_rules(app: App, size: (Int, Int) = (80, 24)) -> Sitting {
-  require app.is_reading_help
+  require app.is_reading_rules
 
   Sitting { app, session: ui.Session.new(size) }
 }

@@ -6,7 +6,7 @@ import ../game { Game }
 import ../grid
 import ../nights { Night }
 import ../scene
-import ../view
+import ./lettering { Line, title }
 import ./moves { key_for, spelled }
 import ./reading { find_on, flowed, last_line, warden_warning }
 import ./sitting { Columns, Rows, Sitting, at_rules, past_rules }
@@ -244,7 +244,7 @@ pub fn expect_marsh_to_fit(sitting: Sitting) {
 
   screen = sitting.on_terminal((20, 12)).frame()
   small = flowed(screen.text())
-  expect small.contains(flowed("{lines[0].trim().trim_prefix(view.title)} {lines[1]}"))
+  expect small.contains(flowed("{lines[0].trim().trim_prefix(title)} {lines[1]}"))
   expect small.contains(flowed(lines[21])) and small.contains("@")
   if sitting.app.game.status() == :playing {
     expect_danger_to_show(sitting.app.game, screen)
@@ -266,7 +266,7 @@ fn scroll_through(start: Sitting, size: (Int, Int)) -> Set<Text> {
 }
 
 // Checks that a card or the rules show whole at 80 by 24, and can all be read at 20 by 12.
-pub fn expect_page_to_fit(sitting: Sitting, lines: [view.Line]) {
+pub fn expect_page_to_fit(sitting: Sitting, lines: [Line]) {
   words = flowed(lines.map(line => line.map(run => run.text).join("")).join(" "))
   expect flowed(sitting.on_terminal((80, 24)).text()) == words
 

@@ -3,10 +3,11 @@ import ../app { App }
 import ../balance { Bot }
 import ../game { Action, Game }
 import ../nights { Night }
-import ../view
 import ../weeks { Week }
+import ./card_page
 import ./moves { first_catch, key_for, spelled, third_catch, way_through_marsh_10 }
 import ./reading { flowed, last_line }
+import ./rules_page
 import ./sitting { at_rules, past_rules }
 import ./small_terminals { expect_marsh_to_fit, expect_page_to_fit }
 
@@ -104,7 +105,7 @@ test "five escapes win the week, and every screen on the way fits, even with the
   var sitting = past_rules(App.for_week(number)), rows = "", stars = 0, card = ""
   for index, night in Night.all {
     expect sitting.app.game == Game.new(u32(first_marsh + index), night)
-    expect_page_to_fit(at_rules(App.for_marsh(1, night)), view.help_lines(night))
+    expect_page_to_fit(at_rules(App.for_marsh(1, night)), rules_page.paragraphs(night))
     for key in winning_keys(sitting.app.game).chars {
       _ = sitting.press("{key}")
       expect_marsh_to_fit(sitting)
@@ -122,7 +123,7 @@ test "five escapes win the week, and every screen on the way fits, even with the
     expect flowed(card).contains("7 quiet turns") == (night == :second)
     expect flowed(card).contains("apprentice") == (night is :second | :third | :fourth)
     expect flowed(card).contains("reach 2 spots") == (night == :fourth)
-    expect_page_to_fit(sitting, view.card_lines(sitting.app.week else panic("it's a week")))
+    expect_page_to_fit(sitting, card_page.paragraphs(sitting.app.week else panic("it's a week")))
     expect (sitting.press("\r") == card) == (night == :fifth)
   }
 

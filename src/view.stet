@@ -1,22 +1,17 @@
-// What the screen shows around the marsh, and what each key does.
+// What the screen shows around the marsh.
 import extra/term_ui as ui
-import extra/tui { Frame, Key, Run, Style }
+import extra/tui { Frame, Run, Style }
 import ./app { App }
 import ./frogs { Species }
 import ./game { Game }
-import ./grid { Direction }
+import ./grid
 import ./scene
 import ./view/card_page
+import ./view/keys
 import ./view/lettering { Line, bold, faint_color, frog_letter, hints, plain, title }
 import ./view/page
+import ./view/quitting
 import ./view/rules_page
-
-table keys_for(direction: Direction) -> [Key; 3] {
-  :north => [:up, :char('w'), :char('k')]
-  :south => [:down, :char('s'), :char('j')]
-  :west  => [:left, :char('a'), :char('h')]
-  :east  => [:right, :char('d'), :char('l')]
-}
 
 // This runs again after every key, so the state changes only inside a handler.
 pub fn show(edit app: App) {
@@ -32,18 +27,9 @@ pub fn show(edit app: App) {
       or ui.quit never called
   }
 
-  if app.is_asking_to_quit { show_quit_question(edit app) }
-  if ui.is_pressed(:char('q')) {
-    if app.is_under_way() { app.ask_to_quit() } else { ui.quit() }
-  }
-
-  if app.is_reading_rules {
-    handle_rules_keys(edit app)
-  } else if app.is_reading_card {
-    handle_card_keys(edit app)
-  } else {
-    handle_marsh_keys(edit app)
-  }
+  if app.is_asking_to_quit { quitting.show_question(edit app) }
+  quitting.handle_q(edit app)
+  keys.handle(edit app)
 
   if app.is_reading_rules {
     page.show(rules_page.name, rules_page.paragraphs(app.night()))
@@ -52,64 +38,6 @@ pub fn show(edit app: App) {
   } else {
     ui.canvas((edit frame) => draw_marsh(edit frame, app))
   }
-}
-
-// A dialog takes every key, and what's behind it stays as it was, even how far it has scrolled.
-fn show_quit_question(edit app: App) {
-  ui.dialog("quit", "", width: :fit, () => {
-    ui.text(if app.week is none { "Give up this crossing?" } else { "Give up this week?" })
-    ui.text("y quit")
-    ui.text("n or esc go back")
-    if ui.is_pressed(:char('y')) { ui.quit() }
-    if ui.is_pressed(:char('n')) or ui.is_pressed(:escape) { app.keep_playing() }
-
-    // No other key does anything, and this one would suspend the game if it weren't taken.
-    _ = ui.is_pressed(:char('z'), mods: :ctrl)
-  })
-}
-
-fn handle_scrolling_keys(page_name: Str) {
-  for direction in [Direction.north, :south] {
-    for key in keys_for(direction) {
-      if ui.is_pressed(key) { ui.scroll_by(page_name, direction.dy) }
-    }
-  }
-}
-
-fn handle_rules_keys(edit app: App) {
-  handle_scrolling_keys(rules_page.name)
-  for key in [Key.enter, :escape, :char(' '), :char('?')] {
-    if ui.is_pressed(key) { app.toggle_rules() }
-  }
-}
-
-fn handle_card_keys(edit app: App) {
-  handle_scrolling_keys(card_page.name)
-  handle_common_keys(edit app)
-}
-
-fn handle_marsh_keys(edit app: App) {
-  for direction in Direction.all {
-    for key in keys_for(direction) {
-      if ui.is_pressed(key) { app.steer(direction) }
-    }
-  }
-
-  if ui.is_pressed(:char(' ')) or ui.is_pressed(:char('.')) { app.wait() }
-  if ui.is_pressed(:char('f')) { app.pick_up_or_put_down() }
-  if ui.is_pressed(:char('t')) or (app.aim is not none and ui.is_pressed(:enter)) {
-    app.aim_or_throw()
-  }
-
-  if ui.is_pressed(:escape) { app.cancel_aim() }
-  handle_common_keys(edit app)
-}
-
-fn handle_common_keys(edit app: App) {
-  if ui.is_pressed(:char('?')) { app.toggle_rules() }
-  if ui.is_pressed(:enter) { app.go_on() }
-  if ui.is_pressed(:char('r')) { app.start_over(ahead: 0) }
-  if ui.is_pressed(:char('n')) { app.start_over(ahead: 1) }
 }
 
 // The colors are chosen for a dark screen, whatever the terminal's own background is.

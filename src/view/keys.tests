@@ -1,7 +1,5 @@
 // What each key does in the marsh. Quitting has a file of its own.
-import ../app { App }
 import ../game { Game }
-import ../grid
 import ../nights { Night }
 import ./reading { find_on }
 import ./sitting { past_rules }

@@ -1,6 +1,5 @@
 // When q quits at once, when it asks first, and how the question is answered. Ctrl-C is tested in
 // src/main.tests.
-import ../app { App }
 import ../balance { Bot }
 import ../game { Status }
 import ../grid { Direction }

@@ -1,5 +1,7 @@
 // What the marsh shows as I play. Each other part of the screen has its tests in src/view/.
+import ./grid
 import ./nights { Night }
+import ./scene
 import ./view/reading { find_on, marsh_text, spot_text }
 import ./view/sitting { past_rules }
 
@@ -130,11 +132,4 @@ test "reeds don't shelter a bullfrog from a pebble four spots away" {
   screen = sitting.press("tdddddddt")
   expect sitting.app.game.ripples.map(ripple => ripple.at) == [target]
   expect marsh_text(screen, 3, 12) == "B9"
-}
-
-test bearing {
-  "W", 8, 1   => "W →8 ↓1"
-  "A", -3, -9 => "A ←3 ↑9"
-  "W", -9, 0  => "W ←9"
-  "A", 0, 4   => "A ↓4"
 }

@@ -1,8 +1,6 @@
-// What the lines around the marsh say: the heading, the message and the hints.
-import ../app { App }
+// What the lines around the marsh say: the heading, the message and the footer.
 import ../balance { Bot }
-import ../game { Game, Status }
-import ../scene
+import ../game { Status }
 import ./moves { key_for, spelled, way_through_marsh_10 }
 import ./reading { marsh_text, warden_warning }
 import ./sitting { past_rules }

@@ -1,4 +1,4 @@
-// Where the frogs live at the start of a night.
+// Where the frogs live at the start of a crossing.
 import random { Rng }
 import ./frogs { Frog, Species }
 import ./grid { Spot }

@@ -1,4 +1,4 @@
-// One night in the marsh, a turn at a time.
+// One crossing of the marsh, a turn at a time. A night of a week can take up to three.
 import random
 import ./colonies
 import ./frogs { Chorus, Frog, Noise }
@@ -34,18 +34,18 @@ pub type Action = walk(Direction) | wait | throw(Spot) | pick_up | put_down
 pub type Status = playing | caught | escaped
 
 // Why an action can't be taken. A refused action doesn't use up a turn.
-pub table Refusal | message: Str {
-  night_is_over   | "The night is over."
-  fence           | "The fence is in the way."
-  deep_water      | "The water is too deep for you."
-  no_pebbles      | "You're out of pebbles."
-  too_far         | "You can't throw any farther."
-  no_frog_near    | "There's no frog within reach."
-  hands_full      | "You can carry only one frog."
-  holding_kite    | "The kite takes both hands."
-  hands_empty     | "You aren't carrying a frog."
-  at_gate         | "There's no room for a frog at the gate."
-  spot_taken      | "Another frog is sitting here."
+pub table Refusal  | message: Str {
+  crossing_is_over | "The night is over."
+  fence            | "The fence is in the way."
+  deep_water       | "The water is too deep for you."
+  no_pebbles       | "You're out of pebbles."
+  too_far          | "You can't throw any farther."
+  no_frog_near     | "There's no frog within reach."
+  hands_full       | "You can carry only one frog."
+  holding_kite     | "The kite takes both hands."
+  hands_empty      | "You aren't carrying a frog."
+  at_gate          | "There's no room for a frog at the gate."
+  spot_taken       | "Another frog is sitting here."
 }
 
 // Where a pebble landed, and how many turns it has disturbed the frogs for.
@@ -191,7 +191,7 @@ spec fn has_room(chorus: [Frog], gate: Spot, spot: Spot) -> Bool {
   spot != gate and every frog in chorus { frog.is_carried or frog.at != spot }
 }
 
-// So the player can follow any dry way, for as long as the night lasts.
+// So the player can follow any dry way, for as long as the crossing lasts.
 pub proof fn can_take_any_dry_step(game: Game, to: Spot) {
   require game.status() == :playing, game.player.steps_to(to) == 1, game.marsh.is_dry(to)
   claim any direction in [Direction.north, :south, :west, :east] {
@@ -306,7 +306,7 @@ pub fn Game.play(edit self, action: Action) {
   claim if succeeds and action is :walk(direction) { @player == (old @player).next(direction) }
   claim @has_kite == (old @has_kite or (@player != old @player and @player == @marsh.kite))
 
-  if @status() != :playing { fail Refusal.night_is_over }
+  if @status() != :playing { fail Refusal.crossing_is_over }
 
   @act(action)
   @stir(noises_of(@marsh, action, @player))
@@ -402,7 +402,7 @@ fn Game.walk(edit self, direction: Direction) {
 }
 
 pub fn Game.throw_refusal(self, target: Spot) -> Refusal? {
-  if @status() != :playing { return :night_is_over }
+  if @status() != :playing { return :crossing_is_over }
   if @pebbles == 0 { return :no_pebbles }
   if @player.is_within(throw_radius, target) { none } else { :too_far }
 }

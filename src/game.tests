@@ -32,7 +32,7 @@ test "I win by bringing the kite back to the gate" {
 
   game.repeat(3, :walk(:west))
   expect game.status() == :escaped and game.turns == 8
-  expect game.play(:wait) fails :night_is_over
+  expect game.play(:wait) fails :crossing_is_over
 }
 
 test "walking into water or the fence costs nothing" {
@@ -140,7 +140,7 @@ test "he's blind to me two steps away, and catches me beside him" {
 
   game.play(:walk(:east))
   expect game.status() == :caught
-  expect game.play(:walk(:west)) fails :night_is_over
+  expect game.play(:walk(:west)) fails :crossing_is_over
 }
 
 test "on the fifth night either lantern catches me two spots away, but not at its corners" {

@@ -12,7 +12,7 @@ const sight_radius = 9
 const warning_turns = warden.usual_pause + 1
 
 // A terminal with 16 colors goes by hue, so a dim color can vanish on a dark one of the same hue.
-pub const night: Color = :rgb(5, 7, 12)
+pub const dark_color: Color = :rgb(5, 7, 12)
 pub const kite_color: Color = :rgb(255, 125, 205)
 pub const player_color: Color = :rgb(255, 255, 255)
 pub const warning_color: Color = :rgb(225, 160, 60)
@@ -97,7 +97,7 @@ fn is_lit(game: Game, spot: Spot) -> Bool {
 fn glow_at(game: Game, spot: Spot) -> Color {
   if is_lit(game, spot) { return :rgb(112, 86, 24) }
 
-  quiet_turns = game.watch.quiet_turns(spot) else return night
+  quiet_turns = game.watch.quiet_turns(spot) else return dark_color
   if game.watch.misses_call_at(spot) { return :rgb(62, 12, 16) }
   if quiet_turns >= warning_turns { return :rgb(30, 20, 8) }
 

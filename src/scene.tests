@@ -106,12 +106,12 @@ fn read_marsh(game: Game, aim: Spot? = none) -> List<Look> {
   })
 }
 
-test "every spot shows what's there, on every turn of some whole nights" {
+test "every spot shows what's there, on every turn of some whole crossings" {
   set_time_limit(120s)
   var texts = Set<Text>(), squared_distances = Set<Int>()
   later_nights = [Night.second, :third, :fourth, :fifth, :fifth]
-  for seed, tonight in List.filled(6, Night.first) + later_nights {
-    var game = Game.new(u32(seed), tonight)
+  for seed, night in List.filled(6, Night.first) + later_nights {
+    var game = Game.new(u32(seed), night)
     bot = Bot.new(game)
     while game.status() == :playing and game.turns < 200 {
       game.play(if game.turns is 30 | 33 { :throw(game.player) } else { bot.choose(game) })
@@ -124,7 +124,8 @@ test "every spot shows what's there, on every turn of some whole nights" {
     }
   }
 
-  // The nights have to be varied enough to show each of these, and both sides of the mist's edge.
+  // The crossings have to be varied enough to show each of these, and both sides of the mist's
+  // edge.
   for text in ["@♪", "@◆", "W ", "W!", "::", "× ", "· ", "° ", "°≈", "p1", "g5", "B9", "◆~"] {
     expect texts.has(text)
   }
@@ -220,7 +221,7 @@ test "no color of letters matches a background, however few colors the terminal 
   ]))
   expect backgrounds.has(splash_glow)
 
-  // This tries every pair, so it doesn't matter which of them met in those nights.
+  // This tries every pair, so it doesn't matter which of them met in those crossings.
   var clashes = List<(Color, Color)>()
   for palette in [colors.ColorSupport.ansi16, :ansi256, :true_color] {
     for color in inks {

@@ -10,11 +10,11 @@ pub const faint_color: Color = :rgb(125, 140, 150)
 pub type Line = List<Run>
 
 pub fn plain(text: Str, color: Color = text_color) -> Run {
-  Run { text, style: Style { color, background: scene.night } }
+  Run { text, style: Style { color, background: scene.dark_color } }
 }
 
 pub fn bold(text: Str, color: Color = text_color) -> Run {
-  Run { text, style: Style { color, background: scene.night, bold: true } }
+  Run { text, style: Style { color, background: scene.dark_color, bold: true } }
 }
 
 pub fn frog_letter(species: Species) -> Run {

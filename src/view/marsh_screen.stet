@@ -20,7 +20,7 @@ pub fn draw(edit frame: Frame, app: App) {
     + if bearings(app, window) is some(line) { tui.wrap(line, frame.columns) } else { usual_footer }
 
   top = (spare_rows - window.rows) / 2
-  fill_with_night(edit frame)
+  fill_with_dark(edit frame)
   put_centered(edit frame, top, above)
   frame.put_frame(0, top + above.size, window)
   put_centered(edit frame, top + above.size + window.rows, below)
@@ -30,15 +30,17 @@ pub fn draw(edit frame: Frame, app: App) {
 fn marsh_window(app: App, columns: Size, spare_rows: Size) -> Frame {
   // A blank row above and below the marsh is the first thing that a short terminal loses.
   var window = Frame.new((columns, min(spare_rows, grid.height + 2)))
-  fill_with_night(edit window)
+  fill_with_dark(edit window)
   scene.draw(edit window, app.game, app.aim)
   window
 }
 
 // The colors are chosen for a dark screen, whatever the terminal's own background is.
-fn fill_with_night(edit frame: Frame) {
+fn fill_with_dark(edit frame: Frame) {
   blank = " ".repeat(frame.columns)
-  for row in 0..frame.rows { frame.put(0, row, blank, Style { background: scene.night }) }
+  for row in 0..frame.rows {
+    frame.put(0, row, blank, Style { background: scene.dark_color })
+  }
 }
 
 fn fits(line: [Run], columns: Size) -> Bool { tui.row_width(line) <= columns }
@@ -126,27 +128,25 @@ table warning(warden_hunts: Bool, apprentice_hunts: Bool) -> Str? {
   false | false => none
 }
 
-fn advice(night: Game) -> Run {
-  if warning(night.watch.warden.is_hunting(), night.watch.apprentice?.is_hunting() == true)
+fn advice(game: Game) -> Run {
+  if warning(game.watch.warden.is_hunting(), game.watch.apprentice?.is_hunting() == true)
       is some(text) {
     return plain(text, scene.alarm_color)
   }
 
-  if night.has_kite and night.player == night.marsh.kite {
+  if game.has_kite and game.player == game.marsh.kite {
     return bold("The kite! It takes both hands. Now get back to the gate.", scene.kite_color)
   }
 
-  if night.chorus.carried() is some(frog) {
+  if game.chorus.carried() is some(frog) {
     return plain("The {frog.species.label} in your hands doesn't feel your footsteps.")
   }
 
-  if not night.has_kite and night.chorus.find_beside(night.player) is some(index) {
-    return plain(
-      "A {night.chorus.frogs[index].species.label} is within reach. Press f to carry it."
-    )
+  if not game.has_kite and game.chorus.find_beside(game.player) is some(index) {
+    return plain("A {game.chorus.frogs[index].species.label} is within reach. Press f to carry it.")
   }
 
-  plain(if night.has_kite { "Get back to the gate." } else { "Fetch your kite from the east." })
+  plain(if game.has_kite { "Get back to the gate." } else { "Fetch your kite from the east." })
 }
 
 // This leaves out what there's no room for, since it's all in the rules too.

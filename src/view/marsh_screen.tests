@@ -60,28 +60,28 @@ test "a stroll can catch me at the gate, though I've made no sound" {
   expect not sitting.app.game.watch.any_man(man => man.is_hunting())
 }
 
-test "all through a night, the keys play the game and the messages say how it stands" {
+test "all through a crossing, the keys play the game and the messages say how it stands" {
   (seed, ending) = each((u32(3), Status.escaped), (u32(1), Status.caught))
-  var sitting = past_rules(App.for_marsh(seed)), night = Game.new(seed)
-  bot = Bot.new(night)
-  while night.status() == :playing {
-    action = bot.choose(night)
-    night.play(action)
+  var sitting = past_rules(App.for_marsh(seed)), game = Game.new(seed)
+  bot = Bot.new(game)
+  while game.status() == :playing {
+    action = bot.choose(game)
+    game.play(action)
     screen = sitting.press(key_for(action))
-    expect sitting.app.game == night and screen.contains("pebbles 3    turn {night.turns}")
-    expect screen.contains("You slip out") == (night.status() == :escaped)
-    expect screen.contains("Caught after") == (night.status() == :caught)
-    expect screen.contains("r try this marsh again") == (night.status() != :playing)
+    expect sitting.app.game == game and screen.contains("pebbles 3    turn {game.turns}")
+    expect screen.contains("You slip out") == (game.status() == :escaped)
+    expect screen.contains("Caught after") == (game.status() == :caught)
+    expect screen.contains("r try this marsh again") == (game.status() != :playing)
 
-    is_hunted = night.status() == :playing and night.watch.warden.is_hunting()
+    is_hunted = game.status() == :playing and game.watch.warden.is_hunting()
     expect screen.contains("Too quiet!") == is_hunted
-    expect screen.contains("The kite!") == (night.player == night.marsh.kite and not is_hunted)
+    expect screen.contains("The kite!") == (game.player == game.marsh.kite and not is_hunted)
 
-    expect not (night.has_kite and screen.contains("Fetch your kite"))
+    expect not (game.has_kite and screen.contains("Fetch your kite"))
     expect sitting.on_terminal((30, 9)).text().contains("@")
   }
 
-  expect night.status() == ending
+  expect game.status() == ending
 }
 
 test "the warning says who's hunting, and W shows where the two share a spot" {

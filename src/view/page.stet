@@ -18,7 +18,7 @@ pub fn show(name: Str, paragraphs: [Line]) {
       width: :fill,
       height: :fill,
       padding: padding,
-      style: Style { color: text_color, background: scene.night },
+      style: Style { color: text_color, background: scene.dark_color },
       () => {
         ui.scroll(name, takes_focus: false, () => {
           for line in lines { ui.styled_text(line) }

@@ -27,7 +27,7 @@ table Activity       | keys: Str {
 
 type Steps = List<Direction> where it.size <= 6
 
-test "before a night's first turn, q quits at once" {
+test "before a crossing's first turn, q quits at once" {
   // A refused step takes no turn, and r starts the night again once I'm caught.
   var sitting = past_rules(App.for_marsh(3))
   _ = sitting.press(each("", "?", "td", "a", "da".repeat(40) + "r") + "q")

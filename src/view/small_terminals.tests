@@ -23,7 +23,7 @@ test "a narrow terminal still counts my pebbles" {
   expect past_rules(App.for_marsh(1), (40, 12)).press("tt").contains("pebbles 2")
 }
 
-test "a terminal of any size shows how the night stands, and what I can do next" (
+test "a terminal of any size shows how the crossing stands, and what I can do next" (
   columns: Columns,
   rows: Rows,
 ) {
@@ -90,7 +90,7 @@ fn men_in_marsh(screen: Frame) -> List<Sighting> {
     var column = 0
     for run in runs {
       for letter in run.text.chars {
-        if letter is 'W' | 'A' and run.style.background != scene.night {
+        if letter is 'W' | 'A' and run.style.background != scene.dark_color {
           men.push(Sighting { letter, east: (column - my_column) / 2, south: row - my_row })
         }
 
@@ -122,12 +122,12 @@ fn men_listed(screen: Frame) -> List<Sighting> {
 }
 
 // The men who are within 9 of me, to the nearest whole spot.
-fn men_near(night: Game) -> List<Sighting> {
-  var men: List<(Char, grid.Spot)> = [('W', night.watch.warden.at)]
-  if night.watch.apprentice is some(apprentice) { men.push(('A', apprentice.at)) }
+fn men_near(game: Game) -> List<Sighting> {
+  var men: List<(Char, grid.Spot)> = [('W', game.watch.warden.at)]
+  if game.watch.apprentice is some(apprentice) { men.push(('A', apprentice.at)) }
   men
     .map(((letter, at)) => {
-      Sighting { letter, east: at.x - night.player.x, south: at.y - night.player.y }
+      Sighting { letter, east: at.x - game.player.x, south: at.y - game.player.y }
     })
     .filter(man => 4 * (man.east * man.east + man.south * man.south) < 19 * 19)
 }
@@ -180,15 +180,15 @@ test "the men are still listed under a refused key's message" {
 }
 
 // Checks what the screen has to say of the men, after a turn that leaves me playing.
-fn expect_danger_to_show(night: Game, screen: Frame) {
+fn expect_danger_to_show(game: Game, screen: Frame) {
   words = flowed(screen.text())
-  expect words.contains(" Too quiet! ") == night.watch.any_man(man => man.is_hunting())
-  expect words.contains(" warden ") == night.watch.warden.is_hunting()
-  expect words.contains(" apprentice ") == (night.watch.apprentice?.is_hunting() == true)
+  expect words.contains(" Too quiet! ") == game.watch.any_man(man => man.is_hunting())
+  expect words.contains(" warden ") == game.watch.warden.is_hunting()
+  expect words.contains(" apprentice ") == (game.watch.apprentice?.is_hunting() == true)
 
   // Each man who's near shows in the marsh or else is listed, and nobody else does either. Where
   // the two share a spot, the W in the marsh stands for both.
-  (near, drawn) = (men_near(night), men_in_marsh(screen))
+  (near, drawn) = (men_near(game), men_in_marsh(screen))
   unseen = near.filter(man => not drawn.has(man) and not drawn.has(Sighting { ..man, letter: 'W' }))
   expect drawn.all(man => near.has(man))
   expect men_listed(screen) == unseen
@@ -210,11 +210,7 @@ test "after any turn, a terminal of any size shows the danger that I'm in" (
   whims: List<Whim>,
 ) {
   set_time_limit(240s)
-  start = if night is some(practice) {
-    App.for_marsh(number, practice)
-  } else {
-    App.for_week(number)
-  }
+  start = if night is some(chosen) { App.for_marsh(number, chosen) } else { App.for_week(number) }
 
   var sitting = past_rules(start, (columns, rows)), waits_at_kite = 0
   bot = Bot.new(start.game)

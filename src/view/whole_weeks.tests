@@ -86,14 +86,14 @@ test "the rules are about the night that's in view, or on a card the coming one"
 fn winning_keys(start: Game) -> Text {
   bot = Bot.new(start)
   for delay in 0..100 {
-    var night = copy start, keys = ""
-    while night.status() == :playing and night.turns < 400 {
-      action: Action = if night.turns < delay { :wait } else { bot.choose(night) }
-      night.play(action)
+    var game = copy start, keys = ""
+    while game.status() == :playing and game.turns < 400 {
+      action: Action = if game.turns < delay { :wait } else { bot.choose(game) }
+      game.play(action)
       keys.add(key_for(action))
     }
 
-    if night.status() == :escaped { return keys }
+    if game.status() == :escaped { return keys }
   }
 
   panic("the bot can't win this night")

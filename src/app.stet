@@ -5,7 +5,7 @@ import ./nights { Night }
 import ./weeks { Week }
 
 pub type App {
-  pub readonly seed: u32,
+  pub readonly marsh_number: u32,
   pub readonly game: Game,
   // This is none in practice. It counts a crossing on the turn that the crossing ends.
   pub readonly week: Week? = none,
@@ -22,7 +22,7 @@ pub type App {
     week.wins.size < 5
       and week.chances > 0
       and Int(@game.watch.night) == week.wins.size
-      and @seed == (5 * week.number + week.wins.size) % 4_294_967_296
+      and @marsh_number == (5 * week.number + week.wins.size) % 4_294_967_296
   }
 
   claim every pub method {
@@ -44,7 +44,12 @@ spec fn keeps_score(before: App, after: App) -> Bool {
   }
 
   if before.game.status() != :playing { return now == was }
-  win = weeks.Win { marsh: before.seed, turns: after.game.turns, tracks: after.game.tracks }
+  win = weeks.Win {
+    marsh_number: before.marsh_number,
+    turns: after.game.turns,
+    tracks: after.game.tracks,
+  }
+
   now.number == was.number and match after.game.status() {
     :playing => now == was
     :escaped => now.wins == was.wins + [win] and now.chances == was.chances
@@ -63,8 +68,8 @@ spec fn keeps_crossing(before: Game, after: Game) -> Bool {
     }
 }
 
-pub fn App.for_marsh(seed: u32, night: Night = :first) -> App {
-  App { seed, game: Game.new(seed, night), is_reading_rules: true }
+pub fn App.for_marsh(marsh_number: u32, night: Night = :first) -> App {
+  App { marsh_number, game: Game.new(marsh_number, night), is_reading_rules: true }
 }
 
 pub fn App.for_week(number: u32) -> App {
@@ -74,7 +79,7 @@ pub fn App.for_week(number: u32) -> App {
 fn App.on_coming_night(week: Week) -> App {
   proved require not week.is_over()
 
-  App { seed: week.marsh(), game: Game.new(week.marsh(), week.night()), week }
+  App { marsh_number: week.marsh_number(), game: Game.new(week.marsh_number(), week.night()), week }
 }
 
 // Between the nights of a week, this brings up the card, and then starts the coming night.
@@ -97,8 +102,8 @@ pub fn App.start_over(edit self, ahead: u32) {
       self = App.on_coming_night(Week.new(week.number +% ahead))
     }
   } else if @game.status() != :playing {
-    seed = @seed +% ahead
-    self = App { seed, game: Game.new(seed, @game.watch.night) }
+    marsh_number = @marsh_number +% ahead
+    self = App { marsh_number, game: Game.new(marsh_number, @game.watch.night) }
   }
 }
 

@@ -95,8 +95,8 @@ pub fn Bot.choose(self, game: Game) -> Action {
 
 fn play_marshes(tricks: Tricks, night: Night = :first, count: Int = marsh_count) -> Record {
   var record = Record {}
-  for seed in 0..count {
-    var game = Game.new(u32(seed), night)
+  for marsh_number in 0..count {
+    var game = Game.new(u32(marsh_number), night)
     bot = Bot.new(game, tricks)
     while game.status() == :playing and game.turns < max_turns {
       game.play(bot.choose(game))
@@ -134,8 +134,8 @@ test "each night is harder than the last, and the fifth can be won" {
 test "a pebble among timid frogs usually brings the warden there" {
   set_time_limit(120s)
   var throws = 0, visits = 0
-  for seed in 0..marsh_count {
-    var game = Game.new(u32(seed))
+  for marsh_number in 0..marsh_count {
+    var game = Game.new(u32(marsh_number))
     target = grid.spots.last_where(spot => {
       spot.x >= 9 and game.throw_refusal(spot) is none and not has_peeper_near(game, spot)
     }) else continue

@@ -106,7 +106,8 @@ pub spec fn Game.is_at_start(self) -> Bool {
     and @tracks == 0
 }
 
-pub fn Game.new(seed: u32, night: Night = :first) -> Game {
+// A marsh's number is the seed of its land, its frogs and the men's strolls.
+pub fn Game.new(marsh_number: u32, night: Night = :first) -> Game {
   claim result.watch.night == night
 
   // Nobody is caught before the first turn, which would leave a week stuck on that night.
@@ -122,7 +123,7 @@ pub fn Game.new(seed: u32, night: Night = :first) -> Game {
       }
   }
 
-  var rng = random.new(seed)
+  var rng = random.new(marsh_number)
   marsh = land.generate(edit rng)
   chorus = Chorus.new(colonies.settle(marsh, edit rng))
   first_man = Man.new(warden_post, rng.next())

@@ -168,8 +168,8 @@ test "the apprentice's footsteps hush a frog at the same distance" {
   expect game.chorus.frogs[0].hush == 5
 }
 
-test "a marsh has the same land and frogs on every night" (seed: u32, night: Night) {
-  (first, later) = (Game.new(seed), Game.new(seed, night))
+test "a marsh has the same land and frogs on every night" (marsh_number: u32, night: Night) {
+  (first, later) = (Game.new(marsh_number), Game.new(marsh_number, night))
   expect later.marsh == first.marsh
   expect later.chorus.frogs.map(frog => (frog.species, frog.at))
     == first.chorus.frogs.map(frog => (frog.species, frog.at))
@@ -196,8 +196,8 @@ test "a bold frog fills the gap that a timid one leaves" {
 }
 
 // Who's hunting on each of the first 60 turns, or until I'm caught, if I keep still.
-fn hunts_while_still(seed: u32, night: Night) -> List<(Int, Text)> {
-  var game = Game.new(seed, night), hunts = List<(Int, Text)>()
+fn hunts_while_still(marsh_number: u32, night: Night) -> List<(Int, Text)> {
+  var game = Game.new(marsh_number, night), hunts = List<(Int, Text)>()
   expect game.status() == :playing
   while game.status() == :playing and game.turns < 60 {
     game.play(:wait)
@@ -213,7 +213,7 @@ fn hunts_while_still(seed: u32, night: Night) -> List<(Int, Text)> {
 test "in marshes 0 to 99, nobody hunts in the first 60 turns of any night if I keep still" {
   set_time_limit(120s)
   night = each(Night.all)
-  for seed in 0..100 { expect hunts_while_still(u32(seed), night) == [] }
+  for marsh_number in 0..100 { expect hunts_while_still(u32(marsh_number), night) == [] }
 }
 
 test "in a rare marsh, either man hunts that early, and soon gives it up" {
@@ -233,8 +233,12 @@ test "very rarely he hunts a silence of his own making, and soon gives it up" {
   expect hunts == [350, 351]
 }
 
-test "wherever I stand, they go the same way" (seed: u32, night: Night, hiding_place: Spot) {
-  var game = Game.new(seed, night)
+test "wherever I stand, they go the same way" (
+  marsh_number: u32,
+  night: Night,
+  hiding_place: Spot,
+) {
+  var game = Game.new(marsh_number, night)
   var twin = Game { ..game, player: hiding_place }
   while game.status() == :playing and twin.status() == :playing and game.turns < 20 {
     game.play(:wait)
@@ -244,11 +248,11 @@ test "wherever I stand, they go the same way" (seed: u32, night: Night, hiding_p
 }
 
 test "before I arrive, they go the same way wherever the gate is" (
-  seed: u32,
+  marsh_number: u32,
   night: Night,
   gate: Spot,
 ) {
-  game = Game.new(seed, night)
+  game = Game.new(marsh_number, night)
   open_ground = Marsh { ..field().marsh, terrain: [land.Terrain.mud; grid.area] }
   one = Game.at_dusk(open_ground, game.chorus, game.watch)
   other = Game.at_dusk(Marsh { ..open_ground, gate }, game.chorus, game.watch)

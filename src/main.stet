@@ -44,8 +44,8 @@ fn run_on_screen(edit app: App) -> ui.Ending {
 
 fn main() -> u8 {
   options = cli.read<Options>("chorus") catch e { return cli.report(e) }
-  var app = if options.marsh is some(seed) {
-    App.for_marsh(seed, nights.numbered(options.night else 1))
+  var app = if options.marsh is some(marsh_number) {
+    App.for_marsh(marsh_number, nights.numbered(options.night else 1))
   } else {
     App.for_week(options.week else u32(Random.below(random_weeks)))
   }

@@ -110,8 +110,8 @@ test "every spot shows what's there, on every turn of some whole crossings" {
   set_time_limit(120s)
   var texts = Set<Text>(), squared_distances = Set<Int>()
   later_nights = [Night.second, :third, :fourth, :fifth, :fifth]
-  for seed, night in List.filled(6, Night.first) + later_nights {
-    var game = Game.new(u32(seed), night)
+  for marsh_number, night in List.filled(6, Night.first) + later_nights {
+    var game = Game.new(u32(marsh_number), night)
     bot = Bot.new(game)
     while game.status() == :playing and game.turns < 200 {
       game.play(if game.turns is 30 | 33 { :throw(game.player) } else { bot.choose(game) })
@@ -197,8 +197,8 @@ test "a bullfrog in a pond shows on a terminal with 16 colors" {
 test "no color of letters matches a background, however few colors the terminal has" {
   set_time_limit(120s)
   var inks = Set<Color>(), backgrounds = Set<Color>()
-  for seed in 0..3 {
-    var game = Game.new(u32(seed))
+  for marsh_number in 0..3 {
+    var game = Game.new(u32(marsh_number))
     bot = Bot.new(game)
     while game.status() == :playing and game.turns < 200 {
       game.play(if game.turns == 30 { :throw(game.player) } else { bot.choose(game) })

@@ -6,7 +6,7 @@ const night_count = 5
 const starting_chances = 3
 pub const most_stars = 3 * night_count
 
-pub data Win { marsh: u32, turns: Int, tracks: Size }
+pub data Win { marsh_number: u32, turns: Int, tracks: Size }
 
 pub fn Win.stars(self) -> Size { game.stars_for(@tracks) }
 
@@ -46,8 +46,8 @@ pub fn Week.night(self) -> Night {
   Night.all[@wins.size]
 }
 
-// That night's marsh.
-pub fn Week.marsh(self) -> u32 {
+// The number of that night's marsh.
+pub fn Week.marsh_number(self) -> u32 {
   claim result == (5 * @number + @wins.size) % 4_294_967_296
 
   u32.wrap(night_count * Int(@number) + @wins.size)
@@ -56,7 +56,7 @@ pub fn Week.marsh(self) -> u32 {
 pub fn Week.count_escape(edit self, turns: Int, tracks: Size) {
   proved require not @is_over()
 
-  @wins.push(Win { marsh: @marsh(), turns, tracks })
+  @wins.push(Win { marsh_number: @marsh_number(), turns, tracks })
 }
 
 pub fn Week.count_catch(edit self) {

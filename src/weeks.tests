@@ -9,7 +9,7 @@ test "five escapes win the week with their stars, even if I was caught twice on 
 
   expect week.is_over() and week.is_won() and week.chances == 3 - catches_before.sum()
   expect week.wins.map(win => win.stars()) == [3, 2, 2, 1, 3]
-  expect week.wins.map(win => win.marsh) == [10, 11, 12, 13, 14]
+  expect week.wins.map(win => win.marsh_number) == [10, 11, 12, 13, 14]
   expect week.stars() == 11 and most_stars == 15
 }
 
@@ -21,7 +21,7 @@ test "a catch leaves me on the same night, and the third loses the week" {
   for chances in [2, 1, 0] {
     expect week.has_begun() and not week.is_over()
     week.count_catch()
-    expect week.chances == chances and week.night() == :second and week.marsh() == 26
+    expect week.chances == chances and week.night() == :second and week.marsh_number() == 26
   }
 
   expect week.is_over() and not week.is_won() and week.stars() == 2
@@ -29,8 +29,8 @@ test "a catch leaves me on the same night, and the third loses the week" {
 
 test "a week's marshes wrap as marsh numbers do" {
   var week = Week.new(858_993_459)
-  expect week.marsh() == 4_294_967_295
+  expect week.marsh_number() == 4_294_967_295
 
   week.count_escape(100, 0)
-  expect week.marsh() == 0 and Week.new(4_294_967_295).marsh() == 4_294_967_291
+  expect week.marsh_number() == 0 and Week.new(4_294_967_295).marsh_number() == 4_294_967_291
 }

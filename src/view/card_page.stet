@@ -23,7 +23,7 @@ pub fn paragraphs(week: Week) -> List<Line> {
     turns = win.turns.with_noun("turn", "turns")
     tracks = win.tracks.with_noun("track", "tracks")
     lines.push([
-      plain("Night {index + 1}: marsh {win.marsh}, {turns}, {tracks}, "),
+      plain("Night {index + 1}: marsh {win.marsh_number}, {turns}, {tracks}, "),
       bold(win.stars().with_noun("star", "stars"), scene.kite_color),
     ])
   }
@@ -47,6 +47,6 @@ fn forecast(week: Week) -> Text {
     "The warden is out alone, and his lantern reaches"
   }
 
-  "Night {night.number()} is in marsh {week.marsh()}, where {night.patience} quiet turns will now be "
+  "Night {night.number()} is in marsh {week.marsh_number()}, where {night.patience} quiet turns will now be "
     + "too many. {men} {Int(night.reach).with_noun("spot", "spots")}."
 }

@@ -88,9 +88,9 @@ test "after I'm caught, I can try again or go on to the next marsh, on the same 
   expect sitting.press("drn").contains("turn 1")
   expect sitting.press("ad".repeat(40)).contains("Caught after")
 
-  (key, seed) = each(("r", u32(1)), ("n", u32(2)))
-  expect sitting.press(key).contains("marsh {seed} ")
-  expect sitting.app.game == Game.new(seed, night)
+  (key, marsh_number) = each(("r", u32(1)), ("n", u32(2)))
+  expect sitting.press(key).contains("marsh {marsh_number} ")
+  expect sitting.app.game == Game.new(marsh_number, night)
 }
 
 test "after the last marsh, n goes on to marsh 0, and keeps the night" {

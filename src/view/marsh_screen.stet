@@ -52,7 +52,7 @@ fn put_centered(edit frame: Frame, top: Int, lines: [Line]) {
 }
 
 fn heading(app: App, columns: Size) -> List<Line> {
-  place: List<Text> = ["marsh {app.seed}"]
+  place: List<Text> = ["marsh {app.marsh_number}"]
   crossing: List<Text> = [
     "pebbles {app.game.pebbles}",
     "turn {app.game.turns}",

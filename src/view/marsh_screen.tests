@@ -61,8 +61,8 @@ test "a stroll can catch me at the gate, though I've made no sound" {
 }
 
 test "all through a crossing, the keys play the game and the messages say how it stands" {
-  (seed, ending) = each((u32(3), Status.escaped), (u32(1), Status.caught))
-  var sitting = past_rules(App.for_marsh(seed)), game = Game.new(seed)
+  (marsh_number, ending) = each((u32(3), Status.escaped), (u32(1), Status.caught))
+  var sitting = past_rules(App.for_marsh(marsh_number)), game = Game.new(marsh_number)
   bot = Bot.new(game)
   while game.status() == :playing {
     action = bot.choose(game)
@@ -89,8 +89,8 @@ test "the warning says who's hunting, and W shows where the two share a spot" {
   var hunts = Set<(Bool, Bool)>(), meetings = 0
 
   // They seldom meet, but they do in marsh 20.
-  for seed in [0, 1, 2, 3, 4, 5, 6, 7, 8, 20] {
-    var sitting = past_rules(App.for_marsh(u32(seed), :fourth))
+  for marsh_number in [0, 1, 2, 3, 4, 5, 6, 7, 8, 20] {
+    var sitting = past_rules(App.for_marsh(u32(marsh_number), :fourth))
     bot = Bot.new(sitting.app.game)
     while sitting.app.game.turns < 200 {
       screen = sitting.press(key_for(bot.choose(sitting.app.game)))

@@ -28,15 +28,15 @@ table Activity       | keys: Str {
 type Steps = List<Direction> where it.size <= 6
 
 test "before a crossing's first turn, q quits at once" {
-  // A refused step takes no turn, and r starts the night again once I'm caught.
+  // A refused step takes no turn, and r starts the crossing again once I'm caught.
   var sitting = past_rules(App.for_marsh(3))
   _ = sitting.press(each("", "?", "td", "a", "da".repeat(40) + "r") + "q")
   expect sitting.has_quit()
 }
 
 test "once I'm caught or have escaped, q quits at once" {
-  (seed, ending) = each((u32(3), Status.escaped), (u32(1), Status.caught))
-  var sitting = past_rules(App.for_marsh(seed))
+  (marsh_number, ending) = each((u32(3), Status.escaped), (u32(1), Status.caught))
+  var sitting = past_rules(App.for_marsh(marsh_number))
   bot = Bot.new(sitting.app.game)
   while sitting.app.game.status() == :playing {
     _ = sitting.press(key_for(bot.choose(sitting.app.game)))
@@ -56,12 +56,12 @@ test "before a week's first turn and once it's over, q quits at once" {
 }
 
 test "no single key ends a crossing that's under way" (
-  seed: u32,
+  marsh_number: u32,
   steps: Steps,
   activity: Activity,
 ) {
   set_time_limit(120s)
-  var start = past_rules(App.for_marsh(seed), (40, 12))
+  var start = past_rules(App.for_marsh(marsh_number), (40, 12))
   _ = start.press(" " + steps.map(step => key_for(:walk(step))).join("") + activity.keys)
   if start.app.game.status() != :playing { return }
 

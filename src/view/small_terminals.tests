@@ -50,9 +50,13 @@ test "a terminal of any size shows how the crossing stands, and what I can do ne
   expect screen.contains("· going") == screen.contains("× too quiet")
 }
 
-test "any keys work on a screen of any size" (seed: u32, choices: List<u8>, size: (u8, u8)) {
+test "any keys work on a screen of any size" (
+  marsh_number: u32,
+  choices: List<u8>,
+  size: (u8, u8),
+) {
   keys = "wasdddtf ?rn"
-  var sitting = past_rules(App.for_marsh(seed), (Int(size.0) % 100, Int(size.1) % 30))
+  var sitting = past_rules(App.for_marsh(marsh_number), (Int(size.0) % 100, Int(size.1) % 30))
   for choice in choices.first_items(40) {
     _ = sitting.press("{Char(keys[Int(choice) % keys.size])}")
     expect sitting.app.game.marsh.is_dry(sitting.app.game.player)

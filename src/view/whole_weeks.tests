@@ -57,12 +57,12 @@ test "each catch costs one chance, and the third loses the week" {
     expect (sitting.press("\r") == card) == (chances == 0)
   }
 
-  (key, number, marsh) = each(("r", 5, u32(25)), ("n", 6, u32(30)))
+  (key, number, marsh_number) = each(("r", 5, u32(25)), ("n", 6, u32(30)))
   screen = flowed(sitting.press(key))
   expect screen.contains(
-    " week {number} night 1 marsh {marsh} chances 3 pebbles 3 turn 0 tracks 0 "
+    " week {number} night 1 marsh {marsh_number} chances 3 pebbles 3 turn 0 tracks 0 "
   )
-  expect sitting.app.game == Game.new(marsh)
+  expect sitting.app.game == Game.new(marsh_number)
 }
 
 test "the Enter that throws a pebble doesn't also bring up the card, and the pebble comes back" {

@@ -316,14 +316,16 @@ pub fn Game.play(edit self, action: Action) {
 }
 
 spec fn is_near_silence(watch: Watch, player: Spot) -> Bool {
-  any spot: Spot { player.is_within(4, spot) and watch.is_too_quiet(spot) }
+  any spot: Spot {
+    player.is_within(4, spot) and watch.counts_as_too_quiet(spot)
+  }
 }
 
 fn leaves_track(watch: Watch, player: Spot) -> Bool {
   claim result == is_near_silence(watch, player)
 
   proof grid.lists_every_spot()
-  grid.spots.any(spot => watch.misses_call_at(spot) and player.is_within(track_radius, spot))
+  grid.spots.any(spot => watch.is_too_quiet(spot) and player.is_within(track_radius, spot))
 }
 
 // The player's part of a turn, before anything has heard it.

@@ -98,7 +98,7 @@ fn glow_at(game: Game, spot: Spot) -> Color {
   if is_lit(game, spot) { return :rgb(112, 86, 24) }
 
   quiet_turns = game.watch.quiet_turns(spot) else return dark_color
-  if game.watch.misses_call_at(spot) { return :rgb(62, 12, 16) }
+  if game.watch.is_too_quiet(spot) { return :rgb(62, 12, 16) }
   if quiet_turns >= warning_turns { return :rgb(30, 20, 8) }
 
   // Ponds are bluer, so that it's plain which frogs are sitting in one.
@@ -161,7 +161,8 @@ fn ground_at(game: Game, spot: Spot) -> Tile {
   // Whatever its ground, a spot that shows no ripple is marked just when it's too quiet, and isn't
   // in the light of a lantern that the player can see.
   claim if not result.text.starts_with("°") {
-    result.text.starts_with("×") == (game.watch.is_too_quiet(spot) and not is_lit(game, spot))
+    result.text.starts_with("×")
+      == (game.watch.counts_as_too_quiet(spot) and not is_lit(game, spot))
   }
 
   if game.ripples.any(ripple => is_on_ring(ripple, spot)) {
@@ -172,10 +173,10 @@ fn ground_at(game: Game, spot: Spot) -> Tile {
     if is_lit(game, spot) { return Tile { text: "::", color: lantern_color } }
     if game.watch.quiet_turns(spot) is some(turns) {
       ground = if game.marsh.terrain_at(spot) == :reeds { "\"" } else { " " }
-      if game.watch.misses_call_at(spot) { return Tile { text: "×{ground}", color: alarm_color } }
+      if game.watch.is_too_quiet(spot) { return Tile { text: "×{ground}", color: alarm_color } }
       if turns >= warning_turns { return Tile { text: "·{ground}", color: warning_color } }
     }
-  } else if game.watch.misses_call_at(spot) and not is_lit(game, spot) {
+  } else if game.watch.is_too_quiet(spot) and not is_lit(game, spot) {
     return Tile { text: "×≈", color: alarm_color, second_color: water_color }
   }
 

@@ -48,7 +48,7 @@ test "in marsh 0, the hunt begins on my seventh step, or on the second night my 
   expect roused.contains("tracks 1")
   expect roused.contains("Too quiet! The warden is striding toward a silence.")
   if night == :second {
-    too_quiet = grid.spots.filter(spot => sitting.app.game.watch.misses_call_at(spot))
+    too_quiet = grid.spots.filter(spot => sitting.app.game.watch.is_too_quiet(spot))
     expect too_quiet.map(spot => (Int(spot.x), Int(spot.y))) == [(2, 10), (2, 11), (3, 12)]
 
     // A bullfrog sits on the last, and a frog is drawn in place of a mark.

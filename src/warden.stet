@@ -76,8 +76,8 @@ pub fn Watch.any_man(self, is_wanted: fn(Man) -> Bool) -> Bool {
 // How long they have been waiting for a call at this spot, or none if they aren't.
 pub fn Watch.quiet_turns(self, spot: Spot) -> Size? { @memories[spot.index()]?.quiet_turns }
 
-pub fn Watch.misses_call_at(self, spot: Spot) -> Bool {
-  claim result == @is_too_quiet(spot)
+pub fn Watch.is_too_quiet(self, spot: Spot) -> Bool {
+  claim result == @counts_as_too_quiet(spot)
 
   @quiet_turns(spot) is some(turns) and turns >= @night.patience
 }
@@ -118,7 +118,7 @@ pub fn Watch.footsteps(self) -> List<Spot> {
 
 // These spell out the rules in NOTES.md, numbers and all. They use none of this module's constants
 // or helpers for them, so that a slip in one of those can't change the claims along with the code.
-pub spec fn Watch.is_too_quiet(self, spot: Spot) -> Bool {
+pub spec fn Watch.counts_as_too_quiet(self, spot: Spot) -> Bool {
   limit = if @night is :first | :third { 7 } else { 6 }
   @memories[spot.index()] is some(memory) and memory.quiet_turns >= limit
 }
@@ -180,7 +180,7 @@ spec fn Watch.falls_to(self, role: Role, spot: Spot) -> Bool {
     @warden.at.steps_to(spot) <= apprentice.at.steps_to(spot)
   }
 
-  @is_too_quiet(spot) and is_wardens == (role == :warden)
+  @counts_as_too_quiet(spot) and is_wardens == (role == :warden)
 }
 
 // A man hunts exactly when a spot falls to him, and then the one that takes him the least effort.
@@ -218,7 +218,7 @@ pub fn Watch.after_turn(self, calls: [Spot]) -> Watch {
 
   // Sharing the spots out never leaves a silence with nobody hunting, or sends both to one spot.
   claim every spot: Spot {
-    if result.is_too_quiet(spot) {
+    if result.counts_as_too_quiet(spot) {
       result.warden.is_hunting() or result.apprentice?.is_hunting() == true
     }
   }

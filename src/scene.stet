@@ -51,8 +51,14 @@ data Tile {
 const crosshair = Tile { text: "><", color: ripple_color, bold: true }
 
 pub fn draw(edit frame: Frame, game: Game, aim: Spot?) {
+  men = men_in_sight(game)
   for spot in grid.spots {
-    tile = if aim == spot { crosshair } else { figure_at(game, spot) else ground_at(game, spot) }
+    tile = if aim == spot {
+      crosshair
+    } else {
+      figure_at(game, men, spot) else ground_at(game, spot)
+    }
+
     is_in_splash = aim is some(target) and target.is_within(frogs.splash_radius, spot)
     background = if is_in_splash { splash_glow } else { glow_at(game, spot) }
     style = Style { color: tile.color, bold: tile.bold, background }
@@ -64,14 +70,19 @@ pub fn draw(edit frame: Frame, game: Game, aim: Spot?) {
   }
 }
 
-// The men who are near enough to see, but whose letters fall outside a frame that follows the
-// player. The warden comes first.
-pub fn men_out_of_view(frame: Frame, game: Game) -> List<(Text, Man)> {
+// The men who are near enough to see, with their letters. The warden comes first, so he's the one
+// who shows where the two share a spot.
+fn men_in_sight(game: Game) -> List<(Text, Man)> {
   var men: List<(Text, Man)> = [("W", game.watch.warden)]
   if game.watch.apprentice is some(man) { men.push(("A", man)) }
-  men.filter(((_, man)) => {
+  men.filter(((_, man)) => can_see(game, man))
+}
+
+// Those of them whose letters fall outside a frame that follows the player.
+pub fn men_out_of_view(frame: Frame, game: Game) -> List<(Text, Man)> {
+  men_in_sight(game).filter(((_, man)) => {
     (column, row) = place_of(frame, game.player, man.at)
-    can_see(game, man) and not (0 <= column < frame.columns and 0 <= row < frame.rows)
+    not (0 <= column < frame.columns and 0 <= row < frame.rows)
   })
 }
 
@@ -107,11 +118,10 @@ fn glow_at(game: Game, spot: Spot) -> Color {
   :rgb(14 - 2 * fade, 44 - 8 * fade, 40 - 6 * fade)
 }
 
-fn figure_at(game: Game, spot: Spot) -> Tile? {
+fn figure_at(game: Game, men: [(Text, Man)], spot: Spot) -> Tile? {
   if spot == game.player { return player_tile(game) }
-  if man_tile(game, game.watch.warden, "W", spot) is some(tile) { return tile }
-  if game.watch.apprentice is some(man) and man_tile(game, man, "A", spot) is some(tile) {
-    return tile
+  for (initial, man) in men {
+    if spot == man.at { return man_tile(initial, man) }
   }
 
   if spot == game.marsh.kite and not game.has_kite {
@@ -122,9 +132,7 @@ fn figure_at(game: Game, spot: Spot) -> Tile? {
   frog_tile(try game.chorus.frogs.first_where(frog => frog.at == spot))
 }
 
-fn man_tile(game: Game, man: Man, initial: Str, spot: Spot) -> Tile? {
-  if spot != man.at or not can_see(game, man) { return none }
-
+fn man_tile(initial: Str, man: Man) -> Tile {
   Tile {
     text: initial + if man.is_hunting() { "!" } else { " " },
     color: lantern_color,

@@ -395,7 +395,7 @@ fn Game.walk(edit self, direction: Direction) {
   if next == @marsh.kite and not @has_kite {
     // The kite takes both hands, so a singer hops off where the player last stood, or if there's no
     // room there, where the kite lay.
-    if @put_down_refusal() is not none { @chorus.carry_to(next) }
+    if @lack_of_room() is not none { @chorus.carry_to(next) }
     @chorus.set_down()
     @has_kite = true
   }
@@ -426,14 +426,15 @@ fn Game.pick_up(edit self) {
   @chorus.carry_to(@player)
 }
 
-fn Game.put_down_refusal(self) -> Refusal? {
-  if @chorus.carried() is none { return :hands_empty }
+// Why there's no room for a frog where the player stands, or none if there is.
+fn Game.lack_of_room(self) -> Refusal? {
   if @player == @marsh.gate { return :at_gate }
   if @chorus.has_sitter_at(@player) { :spot_taken } else { none }
 }
 
 fn Game.put_down(edit self) {
-  if @put_down_refusal() is some(refusal) { fail refusal }
+  if @chorus.carried() is none { fail Refusal.hands_empty }
+  if @lack_of_room() is some(refusal) { fail refusal }
 
   @chorus.set_down()
 }

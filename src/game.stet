@@ -205,6 +205,11 @@ spec fn is_felt_at(marsh: Marsh, step: Spot, spot: Spot) -> Bool {
   if marsh.terrain_at(step) == :reeds { step.is_within(1, spot) } else { step.is_within(3, spot) }
 }
 
+// Whether either man's foot falls near this spot in a turn.
+spec fn has_man_step_near(marsh: Marsh, spot: Spot, watch: Watch) -> Bool {
+  any step in watch.footsteps() { is_felt_at(marsh, step, spot) }
+}
+
 // Whether a foot, the player's or either man's, falls near this spot in a turn.
 spec fn has_footstep_near(
   marsh: Marsh,
@@ -213,14 +218,17 @@ spec fn has_footstep_near(
   player: Spot,
   watch: Watch,
 ) -> Bool {
-  (action is :walk(_) and is_felt_at(marsh, player, spot))
-    or any step in watch.footsteps() { is_felt_at(marsh, step, spot) }
+  (action is :walk(_) and is_felt_at(marsh, player, spot)) or has_man_step_near(marsh, spot, watch)
 }
 
-// Whether a pebble disturbs this spot in a turn, going by the ripples from before that turn.
+// Whether a pebble that has landed disturbs this spot in a turn, going by the ripples before it.
+spec fn has_ripple_near(spot: Spot, ripples: [Ripple]) -> Bool {
+  any ripple in ripples { ripple.age < 8 and ripple.at.is_within(4, spot) }
+}
+
+// Whether any pebble does, counting one that's thrown on that turn.
 spec fn has_splash_near(spot: Spot, action: Action, ripples: [Ripple]) -> Bool {
-  (action is :throw(target) and target.is_within(4, spot))
-    or any ripple in ripples { ripple.age < 8 and ripple.at.is_within(4, spot) }
+  (action is :throw(target) and target.is_within(4, spot)) or has_ripple_near(spot, ripples)
 }
 
 // Each pebble's ripples last for eight turns, whatever else is thrown meanwhile.
@@ -363,7 +371,8 @@ fn noises_of(marsh: Marsh, action: Action, player: Spot) -> List<Noise> {
   }
 }
 
-// The rest of a turn: ripples spread, the men walk, the frogs answer, and the men listen.
+// The rest of a turn: ripples spread, the men walk, the frogs answer, and the men listen. The
+// player's part is over, and is felt only through `noises` and any ripple that it added.
 fn Game.stir(edit self, noises: [Noise]) {
   claim frogs.take_turns((old @chorus).frogs, @chorus.frogs)
   claim @chorus.frogs.size == (old @chorus).frogs.size
@@ -373,9 +382,8 @@ fn Game.stir(edit self, noises: [Noise]) {
         before,
         @chorus.frogs[i],
         noises.any(noise => before.feels(noise))
-          or (not before.is_carried
-            and has_footstep_near(@marsh, before.at, :wait, @player, old @watch))
-          or has_splash_near(before.at, :wait, old @ripples),
+          or (not before.is_carried and has_man_step_near(@marsh, before.at, old @watch))
+          or has_ripple_near(before.at, old @ripples),
       )
   }
 

@@ -10,6 +10,11 @@ fn field(
 ) -> Game {
   var marsh = Marsh { terrain: [land.Terrain.mud; grid.area], gate: at(0, 9), kite: at(3, 9) }
   marsh.terrain[at(0, 8).index()] = :water
+
+  // As in a real marsh, no frog sits on another, on the gate or on the kite.
+  spots = singers.map(frog => frog.at) + [marsh.gate, marsh.kite]
+  expect Set.of(spots).size == spots.size
+
   Game.at_dusk(
     marsh,
     Chorus.new(singers),
@@ -185,14 +190,21 @@ test "he finds me by the hole that I make" {
   expect game.status() == :caught
 }
 
-test "a bold frog fills the gap that a timid one leaves" {
-  var game =
-    field([Frog { species: :bullfrog, at: at(2, 9) }, Frog { species: :peeper, at: at(2, 9) }])
+test "bold frogs fill the gap that a timid one leaves" {
+  // Between them, these three are heard on every spot that the bullfrog is.
+  peepers = [at(0, 7), at(0, 11), at(5, 9)].map(home => Frog { species: :peeper, at: home })
+  bullfrog = Frog { species: :bullfrog, at: at(2, 9) }
+  has_peepers = each(true, false)
+  var game = field(if has_peepers { peepers + [bullfrog] } else { [bullfrog] }), has_hunted = false
   game.play(:walk(:east))
+  expect game.chorus.frogs.last()?.hush == 9
+
   for _ in 0..12 {
     game.play(:wait)
-    expect not game.watch.warden.is_hunting()
+    if game.watch.warden.is_hunting() { has_hunted = true }
   }
+
+  expect has_hunted == not has_peepers
 }
 
 // Who's hunting on each of the first 60 turns, or until I'm caught, if I keep still.
@@ -350,7 +362,7 @@ test "I carry one frog at a time, the nearest of those beside me" {
 test "a singer covers a hole that would have drawn the warden" {
   is_carrying = each(true, false)
   var game =
-    field([Frog { species: :peeper, at: at(0, 9) }, Frog { species: :bullfrog, at: at(1, 9) }])
+    field([Frog { species: :peeper, at: at(0, 10) }, Frog { species: :bullfrog, at: at(2, 8) }])
   game.play(if is_carrying { :pick_up } else { :wait })
   for _ in 0..4 {
     game.play(:walk(:east))

@@ -457,8 +457,8 @@ test "the turn that I escape on leaves a track too" {
 
 expect [0, 15, 16, 30, 31].map(tracks => stars_for(tracks)) == [3, 3, 2, 2, 1]
 
-// The number comes from the game as it was while reeds were only scenery. It covers the last
-// hundred marshes and the first hundred.
+// Players pass marsh numbers on, so a change mustn't alter a marsh by accident. The digest covers
+// the last hundred marshes and the first hundred.
 test "every marsh keeps its land, reeds and frogs" {
   set_time_limit(120s)
   var digest = 0

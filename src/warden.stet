@@ -116,8 +116,9 @@ pub fn Watch.footsteps(self) -> List<Spot> {
   steps
 }
 
-// These spell out the rules in NOTES.md, numbers and all. They use none of this module's constants
-// or helpers for them, so that a slip in one of those can't change the claims along with the code.
+// These spell out the rules in README.md and NOTES.md, numbers and all. They use none of this
+// module's constants or helpers for them, so that a slip in one of those can't change the claims
+// along with the code.
 pub spec fn Watch.counts_as_too_quiet(self, spot: Spot) -> Bool {
   limit = if @night is :first | :third { 7 } else { 6 }
   @memories[spot.index()] is some(memory) and memory.quiet_turns >= limit

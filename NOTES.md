@@ -25,7 +25,7 @@ These hold on all five nights, with that night's numbers.
     crossing counts exactly once, and a night's stars never change once it's won.
 11. After any turn that leaves me playing, on any terminal from 20 by 12 up, I'm told if a man is
     hunting, and I can see where each man within 9 of me is. A man who's farther off isn't shown, and
-    nor is his lantern's `::`. Nothing gives him away but the hole that he makes.
+    nor is his lantern's `::`. Nothing gives away where he is but the hole that he makes.
 
 ## Other rules that a player would notice
 

@@ -47,6 +47,7 @@ fn forecast(week: Week) -> Text {
     "The warden is out alone, and his lantern reaches"
   }
 
-  "Night {night.number()} is in marsh {week.marsh_number()}, where {night.patience} quiet turns will now be "
-    + "too many. {men} {Int(night.reach).with_noun("spot", "spots")}."
+  "Night {night.number()} is in marsh {week.marsh_number()}, "
+    + "where {night.patience} quiet turns will now be too many. "
+    + "{men} {Int(night.reach).with_noun("spot", "spots")}."
 }
